@@ -1,0 +1,68 @@
+// Places in a slab, and a value for each of them.
+
+pub const layer_count = 4
+pub const min_side = 16
+pub const max_side = 1024
+
+pub type Side = Int where min_side <= it <= max_side
+pub type Layer = Int where 0 <= it < layer_count
+
+// The size of each layer, in cells.
+pub data Extent { width: Side, height: Side }
+
+// A place, which may be outside the slab. Layer 0 is the top one, and y grows down the screen.
+pub data Spot { x: Int, y: Int, layer: Int }
+
+pub fn Extent.has(self, at: Spot) -> Bool {
+  0 <= at.x < @width and 0 <= at.y < @height and 0 <= at.layer < layer_count
+}
+
+pub fn Spot.moved(self, x: Int, y: Int, layers: Int = 0) -> Spot {
+  Spot { x: @x + x, y: @y + y, layer: @layer + layers }
+}
+
+// Two spots are beside each other if they share a side or a corner in one layer, or if one is
+// directly on top of the other.
+pub spec fn are_beside(a: Spot, b: Spot) -> Bool {
+  if a.layer == b.layer {
+    a != b and -1 <= a.x - b.x <= 1 and -1 <= a.y - b.y <= 1
+  } else {
+    a.x == b.x and a.y == b.y and -1 <= a.layer - b.layer <= 1
+  }
+}
+
+pub type Grid<T: Copy + Equal + Plain> { pub readonly extent: Extent, values: List<T> }
+  where values.size == layer_count * extent.height * extent.width
+
+pub fn Grid.filled<T: Copy + Equal + Plain>(extent: Extent, value: T) -> Grid<T> {
+  claim result.extent == extent
+  claim every at: Spot {
+    result.get(at) == if extent.has(at) { some(value) } else { none }
+  }
+
+  Grid { extent, values: List.filled(layer_count * extent.height * extent.width, value) }
+}
+
+// Returns none outside the slab.
+pub fn Grid.get(self, at: Spot) -> T? {
+  claim (result is not none) == @extent.has(at)
+
+  if @extent.has(at) { @values[@extent.index(at)] } else { none }
+}
+
+pub fn Grid.set(edit self, at: Spot, value: T) {
+  require @extent.has(at)
+  claim @extent == old @extent
+  claim every other: Spot {
+    @get(other) == if other == at { some(value) } else { (old self).get(other) }
+  }
+
+  @values[@extent.index(at)] = value
+}
+
+fn Extent.index(self, at: Spot) -> Size {
+  require @has(at)
+  claim result < layer_count * @height * @width
+
+  (at.layer * @height + at.y) * @width + at.x
+}
