@@ -1,6 +1,6 @@
 // The slab, and the laws that hold in it. Other modules decide what to try, by chance or by a key,
 // and the methods here refuse whatever would break a law.
-import ./grid { Extent, Grid, Spot }
+import ./grid { Extent, Grid, Spot, are_beside }
 import ./growth { Growth }
 import ./mineral { Mineral }
 
@@ -9,13 +9,45 @@ pub type Ground = stone | crack(Mineral) | dry_crack | sealed
 // `grown` has the grain's position in `Growth.grains`.
 pub type Cell = bare(Ground) | grown(Size)
 
-// A pore joins its spot to the one below.
+pub data Particle { at: Spot, mineral: Mineral }
+
+// No step is diagonal, so a wall holds even where its cells meet only at their corners.
+pub table Step | x: Int | y: Int | layers: Int {
+  up           | 0      | -1     | 0
+  right        | 1      | 0      | 0
+  down         | 0      | 1      | 0
+  left         | -1     | 0      | 0
+  shallower    | 0      | 0      | -1
+  deeper       | 0      | 0      | 1
+}
+
+// A pore joins its spot to the one below. `particles` has those that are wandering.
 pub type Slab {
   pub readonly cells: Grid<Cell>,
   pub readonly pores: Grid<Bool>,
   pub readonly growth: Growth,
+  pub readonly particles: List<Particle> = [],
+  pub readonly released: Int = 0,
+  pub readonly washed_out: Int = 0,
 }
   claim @pores.extent == @cells.extent
+  claim every at: Spot {
+    if @pores.get(at) == true { at.layer < grid.layer_count - 1 }
+  }
+
+  // Particles released always equal those wandering, stuck and washed out.
+  claim @released == @particles.size + @growth.deposit_count + @washed_out
+
+  // No particle is ever in sealed stone, or outside the slab.
+  claim every particle in @particles { is_permeable(@cells, particle.at) }
+
+  // A particle appears only by `release`, and moves only by `step`.
+  claim every method except [release, step] {
+    every particle in @particles { (old @particles).has(particle) }
+  }
+
+  // A deposit is made only by `stick`.
+  claim every method except [stick] { @growth.deposit_count == old @growth.deposit_count }
 
   // Each grown cell has exactly one grain, and each grain has its cell.
   claim every id, grain in @growth.grains {
@@ -33,6 +65,22 @@ pub type Slab {
       and every id, grain in old @growth.grains { @growth.grains[id] == grain }
   }
 
+pub spec fn is_permeable(cells: Grid<Cell>, at: Spot) -> Bool {
+  cells.get(at) is some(cell) and cell != :bare(:sealed)
+}
+
+// Two spots touch if they're beside each other with nothing in between. Between layers that takes a
+// pore, and across a corner it takes a way around that isn't sealed.
+pub spec fn touch(slab: Slab, a: Spot, b: Spot) -> Bool {
+  are_beside(a, b)
+    and if a.layer != b.layer {
+      slab.pores.get(if a.layer < b.layer { a } else { b }) == true
+    } else {
+      is_permeable(slab.cells, Spot { ..a, x: b.x })
+        or is_permeable(slab.cells, Spot { ..a, y: b.y })
+    }
+}
+
 pub fn Slab.new(extent: Extent) -> Slab {
   Slab {
     cells: Grid.filled(extent, Cell.bare(:stone)),
@@ -48,9 +96,18 @@ pub fn Slab.ground(self, at: Spot) -> Ground? {
   if @cells.get(at) is some(:bare(ground)) { ground } else { none }
 }
 
-// Cracks, seals or mends one cell, unless something has grown there.
+// Cracks, seals or mends one cell, unless something has grown there. Sealing a cell washes out the
+// particles in it.
 pub fn Slab.carve(edit self, at: Spot, ground: Ground) {
+  claim if (old self).ground(at) is not none { @ground(at) == ground }
+
   if @ground(at) is none { return }
+  if ground is :sealed {
+    before = @particles.size
+    @particles.retain(particle => particle.at != at)
+    @washed_out += before - @particles.size
+  }
+
   @cells.set(at, :bare(ground))
 }
 
@@ -65,4 +122,136 @@ pub fn Slab.plant(edit self, at: Spot, mineral: Mineral) -> Bool {
 // Joins this spot to the one below it, if both are in the slab.
 pub fn Slab.drill(edit self, at: Spot) {
   if @extent().has(at) and @extent().has(at.moved(0, 0, 1)) { @pores.set(at, true) }
+}
+
+// Lets one particle in, if there's an open crack at this spot.
+pub fn Slab.release(edit self, at: Spot) {
+  claim if (old self).ground(at) is some(:crack(mineral)) {
+    @particles == old @particles + [Particle { at, mineral }]
+  } else {
+    @particles == old @particles
+  }
+
+  if @ground(at) is some(:crack(mineral)) {
+    @particles.push(Particle { at, mineral })
+    @released += 1
+  }
+}
+
+// The last particle takes this one's place in the list.
+pub fn Slab.wash_out(edit self, index: Size) {
+  require index < @particles.size
+  claim @washed_out == old @washed_out + 1 and @particles.size == old @particles.size - 1
+
+  _ = @particles.swap_remove(index)
+  @washed_out += 1
+}
+
+pub type Outcome = moved | blocked | left_slab
+
+// Moves a particle one cell, unless that cell is sealed or grown, or is in another layer with no
+// pore between. At the slab's edge it washes out.
+pub fn Slab.step(edit self, index: Size, step: Step) -> Outcome {
+  require index < @particles.size
+  spec from = old @particles[index]
+  spec to = Spot {
+    x: from.at.x + step.x,
+    y: from.at.y + step.y,
+    layer: from.at.layer + step.layers,
+  }
+
+  claim (result is :moved)
+    == (touch(old self, from.at, to)
+      and (old self).ground(to) is some(ground)
+      and ground != :sealed)
+  claim match result {
+    :moved => @particles == (old @particles).with_item_at(index, Particle { ..from, at: to })
+    :blocked => @particles == old @particles
+    :left_slab => not @extent().has(to)
+      and @particles.size == old @particles.size - 1
+      and every particle in @particles { (old @particles).has(particle) }
+  }
+
+  // Whatever the step, a particle can't jump over a cell or slip through a corner.
+  claim if result is :moved {
+    now = @particles[index].at
+    (now.x - from.at.x).abs() + (now.y - from.at.y).abs() + (now.layer - from.at.layer).abs() == 1
+  }
+
+  at = @particles[index].at
+  next = at.moved(step.x, step.y, step.layers)
+  if step.layers != 0 and not @has_pore_between(at, next) { return :blocked }
+
+  match @cells.get(next) {
+    none => {
+      @wash_out(index)
+      :left_slab
+    }
+    some(:grown(_) | :bare(:sealed)) => :blocked
+    some(:bare(_)) => {
+      @particles[index].at = next
+      :moved
+    }
+  }
+}
+
+// Returns the grain at `neighbor`, if the particle touches it and would be accepted by it.
+pub fn Slab.host(self, particle: Particle, neighbor: Spot) -> Size? {
+  require @extent().has(particle.at)
+  claim result
+    == if @cells.get(neighbor) is some(:grown(id))
+        and touch(self, particle.at, neighbor)
+        and @growth.grains[id].mineral.accepts(particle.mineral) {
+          some(id)
+        } else {
+          none
+        }
+
+  some(:grown(id)) = @cells.get(neighbor) else return none
+  if not @growth.grains[id].mineral.accepts(particle.mineral) { return none }
+  if @touches(particle.at, neighbor) { id } else { none }
+}
+
+// Turns a particle into a grain, if it's in plain stone and there's a host for it at `neighbor`.
+// Returns whether it did. The last particle then takes this one's place in the list.
+pub fn Slab.stick(edit self, index: Size, neighbor: Spot) -> Bool {
+  require index < @particles.size
+  spec particle = old @particles[index]
+  claim result
+    == ((old self).ground(particle.at) == :stone
+      and (old self).host(particle, neighbor) is not none)
+  claim @washed_out == old @washed_out and @particles.size == old @particles.size - Int(result)
+  claim @growth.grains.size == old @growth.grains.size + Int(result)
+  claim if result {
+    grain = @growth.grains[old @growth.grains.size]
+    grain.at == particle.at
+      and grain.mineral == particle.mineral
+      and grain.parent == (old self).host(particle, neighbor)
+  }
+
+  wanderer = @particles[index]
+  if @ground(wanderer.at) != :stone { return false }
+  parent = @host(wanderer, neighbor) else return false
+
+  @cells.set(wanderer.at, :grown(@growth.grains.size))
+  @growth.add_deposit(wanderer.at, wanderer.mineral, parent)
+  _ = @particles.swap_remove(index)
+  true
+}
+
+fn Slab.touches(self, a: Spot, b: Spot) -> Bool {
+  require @extent().has(a), @extent().has(b)
+  claim result == touch(self, a, b)
+
+  (across, down) = ((a.x - b.x).abs(), (a.y - b.y).abs())
+  if a.layer != b.layer {
+    return across + down == 0 and (a.layer - b.layer).abs() == 1 and @has_pore_between(a, b)
+  }
+
+  max(across, down) == 1
+    and (@ground(Spot { ..a, x: b.x }) != :sealed or @ground(Spot { ..a, y: b.y }) != :sealed)
+}
+
+fn Slab.has_pore_between(self, a: Spot, b: Spot) -> Bool {
+  @pores.get(if a.layer < b.layer { a } else { b }) == true
 }

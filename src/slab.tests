@@ -24,3 +24,74 @@ test "the bottom layer has nothing to drill into" {
   slab.drill(middle.moved(0, 0, 2))
   expect slab.pores.get(middle) == true and slab.pores.get(middle.moved(0, 0, 2)) == false
 }
+
+// Returns a slab with one particle of rust, in plain stone in the middle.
+fn with_particle() -> Slab {
+  var slab = Slab.new(extent)
+  slab.carve(middle, :crack(:rust))
+  slab.release(middle)
+  slab.carve(middle, :stone)
+  slab
+}
+
+test "particles come only from open cracks" {
+  var slab = Slab.new(extent)
+  slab.carve(middle, each(Ground.stone, Ground.sealed, Ground.dry_crack))
+  slab.release(middle)
+  expect slab.released == 0
+  expect with_particle().particles == [Particle { at: middle, mineral: :rust }]
+}
+
+test "a particle is stopped by a seal and by growth" {
+  var slab = with_particle()
+  slab.carve(middle.moved(1, 0), :sealed)
+  expect slab.plant(middle.moved(-1, 0), :azurite)
+  expect slab.step(0, :right) is :blocked and slab.step(0, :left) is :blocked
+  expect slab.step(0, :up) is :moved and slab.particles[0].at == middle.moved(0, -1)
+}
+
+test "a particle changes layers only through a pore" {
+  var slab = with_particle()
+  expect slab.step(0, :deeper) is :blocked and slab.step(0, :shallower) is :blocked
+  slab.drill(middle)
+  expect slab.step(0, :shallower) is :blocked and slab.step(0, :deeper) is :moved
+  expect slab.step(0, :deeper) is :blocked and slab.step(0, :shallower) is :moved
+}
+
+test "a particle washes out at the edge, and when it's sealed over" {
+  var slab = with_particle()
+  for _ in 0..8 { expect slab.step(0, :left) is :moved }
+  expect slab.step(0, :left) is :left_slab and slab.washed_out == 1
+
+  slab = with_particle()
+  slab.carve(middle, :sealed)
+  expect slab.particles.is_empty() and slab.washed_out == 1
+}
+
+test "a particle sticks only beside growth that accepts it" {
+  var slab = with_particle()
+  expect slab.plant(middle.moved(2, 0), :rust) and not slab.stick(0, middle.moved(2, 0))
+  expect slab.plant(middle.moved(0, 1), :azurite) and not slab.stick(0, middle.moved(0, 1))
+  expect slab.plant(middle.moved(-1, -1), :ochre) and slab.stick(0, middle.moved(-1, -1))
+  expect slab.growth.lineage(3) == [3, 2] and slab.particles.is_empty()
+}
+
+test "growth doesn't reach through the corner of a wall" {
+  var slab = with_particle()
+  corner = middle.moved(1, 1)
+  expect slab.plant(corner, :rust)
+  slab.carve(middle.moved(1, 0), :sealed)
+  slab.carve(middle.moved(0, 1), :sealed)
+  expect not slab.stick(0, corner)
+
+  slab.carve(middle.moved(0, 1), :stone)
+  expect slab.stick(0, corner)
+}
+
+test "growth reaches another layer only through a pore" {
+  var slab = with_particle()
+  below = middle.moved(0, 0, 1)
+  expect slab.plant(below, :rust) and not slab.stick(0, below)
+  slab.drill(middle)
+  expect slab.stick(0, below)
+}
