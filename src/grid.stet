@@ -17,6 +17,28 @@ pub fn Extent.has(self, at: Spot) -> Bool {
   0 <= at.x < @width and 0 <= at.y < @height and 0 <= at.layer < layer_count
 }
 
+pub fn Extent.each_spot(self, visit: fn(Spot)) {
+  for layer in 0..layer_count {
+    for y in 0..@height {
+      for x in 0..@width { visit(Spot { x, y, layer }) }
+    }
+  }
+}
+
+// The offsets in x, y and layer of all the spots that are beside one.
+pub const neighbors: [(Int, Int, Int); 10] = [
+  (-1, -1, 0),
+  (0, -1, 0),
+  (1, -1, 0),
+  (-1, 0, 0),
+  (1, 0, 0),
+  (-1, 1, 0),
+  (0, 1, 0),
+  (1, 1, 0),
+  (0, 0, -1),
+  (0, 0, 1),
+]
+
 pub fn Spot.moved(self, x: Int, y: Int, layers: Int = 0) -> Spot {
   Spot { x: @x + x, y: @y + y, layer: @layer + layers }
 }

@@ -1,0 +1,45 @@
+// The dials that shape the growth, and what each notch means to a particle.
+import ./slab { Step }
+
+pub const max_notch = 9
+
+pub type Notch = Int where 0 <= it <= max_notch
+
+pub table Heading | step: Step {
+  up              | :up
+  right           | :right
+  down            | :down
+  left            | :left
+}
+
+pub data Dials {
+  texture: Notch = 1,  // from feathery to mossy
+  current: Notch = 4,
+  heading: Heading = :down,
+  flow: Notch = 2,
+  pores: Notch = 5,
+  speed: Notch = 2,
+}
+
+// Returns the chance of sticking, for a particle that touches this many grains that accept it.
+//
+// Feathers come from sticking at the first touch of a tip and seldom in a crevice. Moss comes from
+// the opposite, since a particle that's slow to stick wanders deep between the branches.
+pub fn Dials.sticking_chance(self, hosts: Int) -> F64 {
+  require hosts >= 1
+
+  texture = F64(@texture)
+  min(0.64.pow(texture) * F64(hosts).pow(0.55 * texture - 3.0), 1.0)
+}
+
+// Returns the chance that a step follows the current, and isn't left to luck.
+pub fn Dials.drift_chance(self) -> F64 { 0.0025 * F64(@current * @current) }
+
+// Returns the chance that a particle at a pore goes through it.
+pub fn Dials.pore_chance(self) -> F64 { 0.06 * F64(@pores) }
+
+// Returns how many particles the cracks keep wandering.
+pub fn Dials.population(self) -> Int { 1000 * @flow }
+
+// Returns how many steps each particle takes between two frames.
+pub fn Dials.steps_per_tick(self) -> Int { 2 + @speed * (@speed + 3) / 2 }
