@@ -25,6 +25,12 @@ pub fn Extent.each_spot(self, visit: fn(Spot)) {
   }
 }
 
+pub fn Extent.spots_where(self, is_wanted: fn(Spot) -> Bool) -> List<Spot> {
+  var spots = List<Spot>()
+  @each_spot(at => if is_wanted(at) { spots.push(at) })
+  spots
+}
+
 // The offsets in x, y and layer of all the spots that are beside one.
 pub const neighbors: [(Int, Int, Int); 10] = [
   (-1, -1, 0),

@@ -28,9 +28,7 @@ pub fn advance(edit slab: Slab, dials: Dials, edit rng: Rng, steps: Int) {
 }
 
 pub fn open_cracks(slab: Slab) -> List<Spot> {
-  var cracks = List<Spot>()
-  slab.extent().each_spot(at => if slab.ground(at) is some(:crack(_)) { cracks.push(at) })
-  cracks
+  slab.extent().spots_where(at => slab.ground(at) is some(:crack(_)))
 }
 
 fn take_turn(edit slab: Slab, index: Size, dials: Dials, edit rng: Rng) {

@@ -1,0 +1,72 @@
+// What the player's tools do to a slab.
+import random { Rng }
+import ./grid { Layer, Spot, neighbors }
+import ./mineral { Mineral }
+import ./slab { Slab }
+
+// A place on the slab's face, whatever the layer.
+pub data Point { x: Int, y: Int }
+
+pub fn Point.in_layer(self, layer: Int) -> Spot { Spot { x: @x, y: @y, layer } }
+
+// Opens a jagged but unbroken crack from one point to another. It doesn't cut seals or growth.
+pub fn scratch(
+  edit slab: Slab,
+  from: Point,
+  to: Point,
+  layers: [Layer],
+  mineral: Mineral,
+  edit rng: Rng,
+) {
+  length = max((to.x - from.x).abs(), (to.y - from.y).abs())
+  if length <= 1 {
+    for layer in layers {
+      for at in [from.in_layer(layer), to.in_layer(layer)] {
+        if slab.ground(at) != :sealed { slab.carve(at, :crack(mineral)) }
+      }
+    }
+
+    return
+  }
+
+  wobble = min(length / 5, 2)
+  middle = Point {
+    x: (from.x + to.x) / 2 + rng.between(-wobble, wobble),
+    y: (from.y + to.y) / 2 + rng.between(-wobble, wobble),
+  }
+
+  scratch(edit slab, from, middle, layers, mineral, edit rng)
+  scratch(edit slab, middle, to, layers, mineral, edit rng)
+}
+
+// Makes the crack that's nearest to `near` carry this mineral, along with all that's joined to it,
+// and opens its choked parts again. Returns false if that layer has no crack.
+pub fn feed_nearest(edit slab: Slab, near: Spot, mineral: Mineral) -> Bool {
+  candidates = all_cracks(slab).filter(at => at.layer == near.layer)
+  start = candidates.min_by(at => (at.x - near.x).pow(2) + (at.y - near.y).pow(2)) else return false
+
+  var seen = Set.of([start]), waiting: List<Spot> = [start]
+  while waiting.pop() is some(at) {
+    slab.carve(at, :crack(mineral))
+    for (x, y, layers) in neighbors {
+      next = at.moved(x, y, layers)
+      if is_crack(slab, next) and not seen.has(next) {
+        seen.add(next)
+        waiting.push(next)
+      }
+    }
+  }
+
+  true
+}
+
+// Makes every crack carry this mineral, and opens the choked ones. Returns false if there are none.
+pub fn feed_all(edit slab: Slab, mineral: Mineral) -> Bool {
+  cracks = all_cracks(slab)
+  for at in cracks { slab.carve(at, :crack(mineral)) }
+  not cracks.is_empty()
+}
+
+fn all_cracks(slab: Slab) -> List<Spot> { slab.extent().spots_where(at => is_crack(slab, at)) }
+
+fn is_crack(slab: Slab, at: Spot) -> Bool { slab.ground(at) is some(:crack(_) | :dry_crack) }

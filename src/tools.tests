@@ -1,0 +1,48 @@
+import ./grid { Extent }
+
+type Coordinate = Int where 8 <= it < 56
+
+fn blank() -> Slab { Slab.new(Extent { width: 64, height: 64 }) }
+
+fn scratch_row(edit slab: Slab, y: Int) {
+  var rng = random.new(1)
+  scratch(edit slab, Point { x: 5, y }, Point { x: 58, y }, [0, 1], :rust, edit rng)
+}
+
+test "a scratch is one unbroken crack" (ends: [Coordinate; 4], seed: u8) {
+  var slab = blank(), rng = random.new(seed)
+  (from, to) = (Point { x: ends[0], y: ends[1] }, Point { x: ends[2], y: ends[3] })
+  scratch(edit slab, from, to, [2], :rust, edit rng)
+  expect feed_nearest(edit slab, from.in_layer(2), :ochre)
+  expect slab.ground(to.in_layer(2)) == :crack(:ochre)
+  expect all_cracks(slab).all(at => at.layer == 2 and slab.ground(at) == :crack(:ochre))
+}
+
+test "a scratch doesn't cut a seal" {
+  var slab = blank()
+  wall = slab.extent().spots_where(at => at.x == 30)
+  for at in wall { slab.carve(at, :sealed) }
+  scratch_row(edit slab, 20)
+  expect wall.all(at => slab.ground(at) == :sealed)
+}
+
+test "feeding changes the nearest crack, in each layer that it cuts, and reopens it" {
+  var slab = blank()
+  scratch_row(edit slab, 15)
+  scratch_row(edit slab, 50)
+  slab.carve(Spot { x: 5, y: 50, layer: 1 }, :dry_crack)
+  expect feed_nearest(edit slab, Spot { x: 30, y: 40, layer: 0 }, :azurite)
+  for at in all_cracks(slab) {
+    expect slab.ground(at) == :crack(if at.y > 32 { :azurite } else { :rust })
+  }
+
+  expect feed_all(edit slab, :ochre)
+  expect all_cracks(slab).all(at => slab.ground(at) == :crack(:ochre))
+}
+
+test "feeding says when there's no crack" {
+  var slab = blank()
+  expect not feed_all(edit slab, :rust)
+  scratch_row(edit slab, 15)
+  expect not feed_nearest(edit slab, Spot { x: 5, y: 15, layer: 3 }, :ochre)
+}
