@@ -7,6 +7,8 @@ pub const max_side = 1024
 pub type Side = Int where min_side <= it <= max_side
 pub type Layer = Int where 0 <= it < layer_count
 
+pub const all_layers: [Layer; layer_count] = [0, 1, 2, 3]
+
 // The size of each layer, in cells.
 pub data Extent { width: Side, height: Side }
 

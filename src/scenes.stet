@@ -1,0 +1,90 @@
+// The slabs that a game can start from.
+import math { tau }
+import random { Rng }
+import ./dials { Dials }
+import ./grid { Extent, Layer, Spot, all_layers }
+import ./mineral { Mineral }
+import ./slab { Slab }
+import ./tools { Point }
+
+pub table Scene | title: Str {
+  ferns         | "Ferns, reaching for a crack"
+  rosette       | "Rosette, in a ring of copper"
+  moss          | "Moss, in three families"
+  blank         | "Blank stone"
+}
+
+// The layer in which a scene is best seen.
+pub const showcase: Layer = 1
+
+const cells_per_pore = 200
+
+pub fn Scene.dials(self) -> Dials {
+  match self {
+    :ferns | :blank => Dials {}
+    :rosette => Dials { texture: 2, current: 0, speed: 4 }
+    :moss => Dials { texture: 7, current: 0, speed: 4 }
+  }
+}
+
+pub fn Scene.lay_out(self, extent: Extent, edit rng: Rng) -> Slab {
+  var slab = Slab.new(extent)
+  extent.each_spot(at => if rng.below(cells_per_pore) == 0 { slab.drill(at) })
+  match self {
+    :ferns => lay_out_ferns(edit slab, edit rng)
+    :rosette => lay_out_rosette(edit slab, edit rng)
+    :moss => lay_out_moss(edit slab, edit rng)
+    :blank => {}
+  }
+
+  slab
+}
+
+fn lay_out_ferns(edit slab: Slab, edit rng: Rng) {
+  crack(edit slab, (2.0, 9.0), (62.0, 5.0), :manganese, edit rng)
+  crack(edit slab, (68.0, 5.0), (98.0, 11.0), :rust, edit rng)
+  for x in [15.0, 38.0, 62.0, 85.0] { plant(edit slab, (x, 93.0), :manganese) }
+}
+
+fn lay_out_rosette(edit slab: Slab, edit rng: Rng) {
+  sides = 16
+  for side in 0..sides {
+    mineral: Mineral = if side < sides / 2 { :malachite } else { :azurite }
+    crack(edit slab, on_ring(side, sides), on_ring(side + 1, sides), mineral, edit rng)
+  }
+
+  plant(edit slab, (50.0, 50.0), :malachite)
+}
+
+fn on_ring(corner: Int, corners: Int) -> (F64, F64) {
+  angle = tau * (F64(corner) / F64(corners) + 0.125)
+  (50.0 + 46.0 * angle.cos(), 50.0 + 46.0 * angle.sin())
+}
+
+fn lay_out_moss(edit slab: Slab, edit rng: Rng) {
+  crack(edit slab, (5.0, 8.0), (42.0, 14.0), :malachite, edit rng)
+  crack(edit slab, (58.0, 14.0), (95.0, 8.0), :ochre, edit rng)
+  crack(edit slab, (30.0, 92.0), (70.0, 90.0), :erythrite, edit rng)
+  plant(edit slab, (20.0, 60.0), :malachite)
+  plant(edit slab, (80.0, 60.0), :rust)
+  plant(edit slab, (50.0, 48.0), :erythrite)
+}
+
+// A scene's places are percentages of the width and the height, so that it fits any slab.
+fn place(extent: Extent, percent: (F64, F64)) -> Point {
+  Point {
+    x: (percent.0 * F64(extent.width) / 100.0).to_int_clamped(0, extent.width - 1),
+    y: (percent.1 * F64(extent.height) / 100.0).to_int_clamped(0, extent.height - 1),
+  }
+}
+
+fn crack(edit slab: Slab, from: (F64, F64), to: (F64, F64), mineral: Mineral, edit rng: Rng) {
+  extent = slab.extent()
+  tools.scratch(edit slab, place(extent, from), place(extent, to), all_layers, mineral, edit rng)
+}
+
+// Plants a speck in each of the two middle layers. The outer ones catch growth through the pores.
+fn plant(edit slab: Slab, percent: (F64, F64), mineral: Mineral) {
+  point = place(slab.extent(), percent)
+  for layer in [showcase, showcase + 1] { _ = slab.plant(point.in_layer(layer), mineral) }
+}
