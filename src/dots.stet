@@ -1,0 +1,163 @@
+// Draws a slab on the terminal in Braille, with one dot for each cell.
+import arrays
+import extra/tui { Frame, Style }
+import ./grid { Extent, Layer, Spot, all_layers }
+import ./palette { Color }
+import ./slab { Slab }
+import ./tools { Point }
+
+pub const block_width = 2
+pub const block_height = 4
+
+// The cells that one character shows.
+pub data Block { column: Int, row: Int }
+
+pub fn Block.corner(self) -> Point { Point { x: @column * block_width, y: @row * block_height } }
+
+pub fn Block.spots(self, layer: Int) -> [Spot; 8] {
+  corner = @corner().in_layer(layer)
+  arrays.map(dot_offsets, ((x, y)) => corner.moved(x, y))
+}
+
+pub fn block_of(at: Spot) -> Block {
+  Block { column: at.x / block_width, row: at.y / block_height }
+}
+
+pub fn last_block(extent: Extent) -> Block {
+  block_of(Spot { x: extent.width - 1, y: extent.height - 1, layer: 0 })
+}
+
+// These are in the order of a Braille character's bits.
+const dot_offsets: [(Int, Int); 8] = [
+  (0, 0),
+  (0, 1),
+  (0, 2),
+  (1, 0),
+  (1, 1),
+  (1, 2),
+  (0, 3),
+  (1, 3),
+]
+
+// Some of a character's dots. It can have only one color, so that's their average.
+type Mark { dots: u8 = 0, total: Color = Color.zero(), count: Size = 0 }
+
+fn Mark.add(edit self, dot: Int, color: Color) {
+  @dots |= 1 << dot
+  @total = @total + color
+  @count += 1
+}
+
+fn Mark.color(self) -> Color { @total / F32(@count) }
+
+type Glyph { char: Char, color: Color, background: Color }
+
+// `strength` goes from 0, which can't be seen, to 1.
+fn Mark.on(self, background: Color, strength: F32) -> Glyph {
+  char = Char.of(0x2800 + u32(@dots)) else panic("every Braille pattern is a character")
+  Glyph { char, color: background.mix(@color(), strength), background }
+}
+
+pub fn terminal_color(color: Color) -> tui.Color {
+  (red, green, blue) = palette.to_bytes(color)
+  :rgb(red, green, blue)
+}
+
+// Draws one layer as it grows, with the others showing faintly through it. `shows_seepage` adds its
+// particles and pores.
+pub fn draw_layer(edit frame: Frame, slab: Slab, layer: Layer, focus: Block, shows_seepage: Bool) {
+  particles = if shows_seepage { particle_marks(slab, layer) } else { Map<Block, Mark>() }
+  others = all_layers.filter(other => other != layer).sorted_by(other => (other - layer).abs())
+  draw_blocks(edit frame, slab.extent(), focus, block => {
+    spots = block.spots(layer)
+    stone = stone_behind(block)
+    if solid_glyph(slab, spots, stone) is some(glyph) { return glyph }
+    if particles.get(block) is some(mark) { return mark.on(stone, 0.4) }
+    for other in others {
+      if growth_mark(slab, block.spots(other)) is some(mark) { return mark.on(stone, 0.2) }
+    }
+
+    has_pore = shows_seepage
+      and spots.any(at => slab.pores.get(at) == true or slab.pores.get(at.moved(0, 0, -1)) == true)
+    Glyph {
+      char: if has_pore { '°' } else { ' ' },
+      color: stone.mix(palette.crack, 0.4),
+      background: stone,
+    }
+  })
+}
+
+// Fills the frame with a slab's blocks, and puts its cursor on `focus`.
+fn draw_blocks(edit frame: Frame, extent: Extent, focus: Block, glyph_of: fn(Block) -> Glyph) {
+  last = last_block(extent)
+  left = first_shown(focus.column, last.column + 1, frame.columns)
+  top = first_shown(focus.row, last.row + 1, frame.rows)
+  for row in max(top, 0)..min(top + frame.rows, last.row + 1) {
+    for column in max(left, 0)..min(left + frame.columns, last.column + 1) {
+      glyph = glyph_of(Block { column, row })
+      style = Style {
+        color: terminal_color(glyph.color),
+        background: terminal_color(glyph.background),
+      }
+
+      frame.put(column - left, row - top, "{glyph.char}", style)
+    }
+  }
+
+  frame.cursor = (focus.column - left, focus.row - top)
+}
+
+// Returns the block at the screen's edge. A slab that fits is centered, and one that doesn't
+// scrolls to follow the focus.
+fn first_shown(focus: Int, blocks: Int, room: Size) -> Int {
+  claim if 0 <= focus < blocks and room > 0 { result <= focus < result + room }
+
+  if blocks <= room { (blocks - room) / 2 } else { (focus - room / 2).clamp(0, blocks - room) }
+}
+
+fn stone_behind(block: Block) -> Color {
+  palette.limestone(F32(block.corner().x), F32(block.corner().y))
+}
+
+// Returns how a block's growth, cracks and seals look, or none if it has none of them.
+fn solid_glyph(slab: Slab, spots: [Spot], stone: Color) -> Glyph? {
+  var mark = growth_mark(slab, spots) else Mark {}, background = stone, is_sealed = false
+  for dot, at in spots {
+    match slab.ground(at) {
+      some(:crack(mineral)) => {
+        mark.add(dot, palette.ink(mineral))
+        background = stone.mix(palette.ink(mineral), 0.3)
+      }
+      some(:dry_crack) => mark.add(dot, stone.mix(palette.crack, 0.6))
+      some(:sealed) => is_sealed = true
+      some(:stone) | none => {}
+    }
+  }
+
+  if is_sealed { background = palette.seal }
+  if mark.count > 0 { return mark.on(background, 1) }
+  if is_sealed { Glyph { char: '▒', color: palette.seal * 0.8, background } } else { none }
+}
+
+fn growth_mark(slab: Slab, spots: [Spot]) -> Mark? {
+  var mark = Mark {}
+  for dot, at in spots {
+    if slab.cells.get(at) is some(:grown(id)) {
+      mark.add(dot, palette.ink(slab.growth.grains[id].mineral))
+    }
+  }
+
+  if mark.count > 0 { mark } else { none }
+}
+
+fn particle_marks(slab: Slab, layer: Layer) -> Map<Block, Mark> {
+  var marks = Map<Block, Mark>()
+  for particle in slab.particles {
+    if particle.at.layer != layer { continue }
+    block = block_of(particle.at)
+    dot = block.spots(layer).find(particle.at) else panic("a spot is in its own block")
+    marks.get_or_insert(block, Mark {}).add(dot, palette.ink(particle.mineral))
+  }
+
+  marks
+}
