@@ -25,10 +25,15 @@ pub fn App.new(scene: Scene, extent: Extent, seed: u64) -> App {
   App { slab, dials: scene.dials(), cursor, rng }
 }
 
-pub fn App.is_growing(self) -> Bool { not @is_paused }
+// Returns whether there's nothing wandering, and nothing to come.
+pub fn App.is_dry(self) -> Bool {
+  @slab.particles.is_empty() and (@dials.flow == 0 or seep.open_cracks(@slab).is_empty())
+}
+
+pub fn App.is_growing(self) -> Bool { not @is_paused and not @is_dry() }
 
 pub fn App.tick(edit self) {
-  seep.advance(edit @slab, @dials, edit @rng, @dials.steps_per_tick())
+  seep.advance(edit @slab, @dials, edit @rng, @dials.steps_per_tick(@slab.extent()))
 }
 
 // Looks one layer deeper or shallower, if there is one.

@@ -1,7 +1,11 @@
 // The dials that shape the growth, and what each notch means to a particle.
+import ./grid { Extent }
 import ./slab { Step }
 
 pub const max_notch = 9
+
+// More than this would make the keys lag.
+const max_moves_per_tick = 800_000
 
 pub type Notch = Int where 0 <= it <= max_notch
 
@@ -18,7 +22,7 @@ pub data Dials {
   heading: Heading = :down,
   flow: Notch = 2,
   pores: Notch = 5,
-  speed: Notch = 2,
+  speed: Notch = 3,
 }
 
 // Returns the chance of sticking, for a particle that touches this many grains that accept it.
@@ -41,5 +45,10 @@ pub fn Dials.pore_chance(self) -> F64 { 0.06 * F64(@pores) }
 // Returns how many particles the cracks keep wandering.
 pub fn Dials.population(self) -> Int { 1000 * @flow }
 
-// Returns how many steps each particle takes between two frames.
-pub fn Dials.steps_per_tick(self) -> Int { 2 + @speed * (@speed + 3) / 2 }
+// Returns how many steps each particle takes between two frames. They have farther to go in a large
+// slab, so time runs faster there, as far as a frame's work allows.
+pub fn Dials.steps_per_tick(self, extent: Extent) -> Int {
+  affordable = max_moves_per_tick / max(@population(), 1000)
+  at_full_speed = min(extent.width * extent.height / 280, affordable)
+  1 + at_full_speed * (@speed + 1).pow(2) / (max_notch + 1).pow(2)
+}

@@ -74,7 +74,7 @@ pub fn draw_layer(edit frame: Frame, slab: Slab, layer: Layer, focus: Block, sho
     if solid_glyph(slab, spots, stone) is some(glyph) { return glyph }
     if particles.get(block) is some(mark) { return mark.on(stone, 0.4) }
     for other in others {
-      if growth_mark(slab, block.spots(other)) is some(mark) { return mark.on(stone, 0.2) }
+      if growth_mark(slab, block.spots(other)) is some(mark) { return mark.on(stone, 0.15) }
     }
 
     has_pore = shows_seepage

@@ -22,8 +22,8 @@ const cells_per_pore = 200
 pub fn Scene.dials(self) -> Dials {
   match self {
     :ferns | :blank => Dials {}
-    :rosette => Dials { texture: 2, current: 0, speed: 4 }
-    :moss => Dials { texture: 7, current: 0, speed: 4 }
+    :rosette => Dials { texture: 2, current: 0, speed: 5 }
+    :moss => Dials { texture: 7, current: 0, speed: 5 }
   }
 }
 

@@ -16,10 +16,14 @@ const sideways: [Step; 4] = [:up, :right, :down, :left]
 // Lets particles in, and has each one take `steps` steps.
 pub fn advance(edit slab: Slab, dials: Dials, edit rng: Rng, steps: Int) {
   cracks = open_cracks(slab)
+
+  // Cracks that are shorter than this in all let in less, or the last open stretch would get the
+  // whole flow and grow a blot.
+  full_length = 3 * slab.extent().width
   for _ in 0..steps {
     room = dials.population() - slab.particles.size
     for _ in 0..min(room, dials.population() / filling_steps) {
-      if rng.choice(cracks) is some(at) { slab.release(at) }
+      if cracks.get(rng.below(max(cracks.size, full_length))) is some(at) { slab.release(at) }
     }
 
     // Going backward, a particle that leaves is replaced by one that has had its turn.

@@ -30,7 +30,7 @@ fn density(slab: Slab) -> Int {
 }
 
 test "a fern grows, and the cells themselves balance the count of particles" {
-  slab = grown(garden(), Dials { flow: 1 }, 600)
+  slab = grown(garden(), Dials { flow: 3 }, 600)
   var filled = 0
   slab.extent().each_spot(at => if slab.cells.get(at) is some(:grown(_)) { filled += 1 })
   expect filled > 50 and slab.washed_out > 0 and not slab.particles.is_empty()
@@ -38,7 +38,7 @@ test "a fern grows, and the cells themselves balance the count of particles" {
 }
 
 test "a speck of another family doesn't grow" {
-  slab = grown(garden(:azurite), Dials { flow: 1 }, 600)
+  slab = grown(garden(:azurite), Dials { flow: 3 }, 600)
   expect slab.released > 1000 and slab.growth.deposit_count == 0
 }
 
@@ -53,7 +53,7 @@ test "nothing gets past a wall, even a diagonal one that's one cell thick" {
 
   // This one is right behind the wall, and shares a corner with a cell on the wet side.
   expect slab.plant(Spot { x: 30, y: 19, layer: 1 }, :rust)
-  slab = grown(slab, Dials { flow: 1, current: 9 }, 600)
+  slab = grown(slab, Dials { flow: 3, current: 9 }, 600)
   expect slab.growth.deposit_count == 0 and slab.particles.size > 500
   expect slab.particles.all(particle => particle.at.y < 12 + (particle.at.x - 24).abs())
 }
@@ -65,13 +65,13 @@ test "growth spreads to another layer only if there are pores, and they're open"
     slab.extent().each_spot(at => if at.x % 4 == 0 and at.y % 4 == 0 { slab.drill(at) })
   }
 
-  slab = grown(slab, Dials { flow: 1, pores }, 600)
+  slab = grown(slab, Dials { flow: 3, pores }, 600)
   expect (deposits_in(slab, 2) > 0) == (has_pores and pores > 0)
 }
 
 test "moss is much denser than feathers" {
-  feathers = grown(garden(), Dials { flow: 1, texture: 0 }, 1500)
-  moss = grown(garden(), Dials { flow: 1, texture: 9 }, 1500)
+  feathers = grown(garden(), Dials { flow: 3, texture: 0 }, 1500)
+  moss = grown(garden(), Dials { flow: 3, texture: 9 }, 1500)
   expect density(moss) * 2 > density(feathers) * 3
 }
 
@@ -81,13 +81,13 @@ test "outer branches starve the inner ones" {
     expect slab.plant(Spot { x, y: 30, layer: 1 }, :rust) or x == 24
   }
 
-  slab = grown(slab, Dials { flow: 1 }, 600)
+  slab = grown(slab, Dials { flow: 3 }, 600)
   sheltered = slab.growth.grains.count(grain => grain.speck == 0)
   expect slab.growth.deposit_count > 100 and sheltered < 10
 }
 
 test "growth chokes the cracks that it nears, and then the slab drains" {
-  slab = grown(garden(), Dials { flow: 1, current: 9 }, 4000)
+  slab = grown(garden(), Dials { flow: 3, current: 9 }, 4000)
   expect open_cracks(slab).is_empty() and slab.particles.is_empty()
 }
 
@@ -97,4 +97,10 @@ test "with no flow, nothing is released" {
 
 test "any dials keep to their population" (dials: Dials) {
   expect grown(garden(), dials, 20).particles.size <= dials.population()
+}
+
+test "a short crack lets in less than a long one" {
+  var short = garden()
+  for x in 4..side { short.carve(Spot { x, y: 3, layer: 1 }, :stone) }
+  expect 0 < 5 * grown(short, Dials {}, 100).released < grown(garden(), Dials {}, 100).released
 }
