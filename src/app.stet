@@ -1,19 +1,34 @@
 // The state of a game, and what the player can do to it.
 import random { Rng }
-import ./dials { Dials }
+import ./dials { Dials, Heading }
 import ./dots { Block }
-import ./grid { Extent, Layer }
+import ./grid { Extent, Layer, all_layers }
+import ./mineral { Mineral }
 import ./scenes { Scene }
 import ./seep
-import ./slab { Slab }
+import ./slab { Ground, Slab }
+import ./tools { Point }
+
+// A pen that's down works on each block that the cursor passes.
+pub table Pen | title: Str {
+  scratch     | "Scratching"
+  seal        | "Sealing"
+  mend        | "Mending"
+}
 
 pub type App {
   pub readonly slab: Slab,
   pub readonly dials: Dials,
   pub readonly cursor: Block,
   pub readonly layer: Layer = scenes.showcase,
+  pub readonly pen: Pen? = none,
+  pub mineral: Mineral = :manganese,
+  pub cuts_all_layers: Bool = true,
+  pub notice: Text = "",
   pub is_paused: Bool = false,
   pub shows_seepage: Bool = true,
+  // Where the crack that's being scratched has got to.
+  scratch_tip: Point? = none,
   rng: Rng,
 }
 
@@ -39,4 +54,90 @@ pub fn App.tick(edit self) {
 // Looks one layer deeper or shallower, if there is one.
 pub fn App.change_layer(edit self, by: Int) {
   if Layer.of(@layer + by) is some(layer) { @layer = layer }
+}
+
+// Moves the cursor this many blocks in one direction, or as far as the slab's edge.
+pub fn App.move_cursor(edit self, heading: Heading, blocks: Int) {
+  last = dots.last_block(@slab.extent())
+  for _ in 0..blocks {
+    next = Block { column: @cursor.column + heading.step.x, row: @cursor.row + heading.step.y }
+    if not (0 <= next.column <= last.column and 0 <= next.row <= last.row) { return }
+    @cursor = next
+    @use_pen()
+  }
+}
+
+// Puts this pen down, or lifts it if it's down already.
+pub fn App.toggle_pen(edit self, pen: Pen) {
+  was_down = @pen == pen
+  @lift_pen()
+  if was_down { return }
+  @pen = pen
+  @use_pen()
+}
+
+pub fn App.lift_pen(edit self) { (@pen, @scratch_tip) = (none, none) }
+
+fn App.use_pen(edit self) {
+  pen = @pen else return
+  match pen {
+    :scratch => @scratch()
+    :seal => @fill_block(:sealed)
+    :mend => @fill_block(:stone)
+  }
+}
+
+fn App.scratch(edit self) {
+  inside = @cursor.spots(@layer).filter(at => @slab.extent().has(at))
+  target = @rng.choice(inside) else panic("the cursor is on the slab")
+  to = Point { x: target.x, y: target.y }
+  tools.scratch(edit @slab, @scratch_tip else to, to, @cut_layers(), @mineral, edit @rng)
+  @scratch_tip = to
+}
+
+fn App.fill_block(edit self, ground: Ground) {
+  for layer in @cut_layers() {
+    for at in @cursor.spots(layer) { @slab.carve(at, ground) }
+  }
+}
+
+fn App.cut_layers(self) -> List<Layer> {
+  all_layers.filter(layer => @cuts_all_layers or layer == @layer)
+}
+
+pub fn App.plant(edit self) {
+  for at in @cursor.spots(@layer) {
+    if @slab.plant(at, @mineral) { return }
+  }
+
+  @notice = "A speck needs plain stone."
+}
+
+// Opens a pore through the whole slab, or else from this layer to those next to it.
+pub fn App.drill(edit self) {
+  corner = @cursor.corner()
+  for layer in @cut_layers() {
+    @slab.drill(corner.in_layer(layer - 1))
+    @slab.drill(corner.in_layer(layer))
+  }
+
+  @notice = "Drilled a pore."
+}
+
+pub fn App.feed_nearest(edit self) {
+  is_fed = tools.feed_nearest(edit @slab, @cursor.corner().in_layer(@layer), @mineral)
+  @notice = if is_fed {
+    "{@mineral.title} now seeps from the nearest crack."
+  } else {
+    "This layer has no crack. Press c to scratch one."
+  }
+}
+
+pub fn App.feed_all(edit self) {
+  is_fed = tools.feed_all(edit @slab, @mineral)
+  @notice = if is_fed {
+    "{@mineral.title} now seeps from every crack."
+  } else {
+    "The slab has no crack. Press c to scratch one."
+  }
 }

@@ -1,14 +1,18 @@
 // The column of readings beside the slab.
 import extra/term_ui as ui
-import extra/tui { Style }
+import extra/tui { Run, Style }
 import ./app { App }
+import ./dots
 import ./grid { layer_count }
+import ./mineral { Mineral }
+import ./palette
 
 pub const width = 25
 
 pub fn show(app: App) {
   ui.column(width: :fixed(width), gap: 1, padding: (1, 0), () => {
     ui.column(() => heading(app))
+    ui.column(() => minerals(app))
     ui.column(() => tally(app))
   })
 }
@@ -16,6 +20,32 @@ pub fn show(app: App) {
 fn heading(app: App) {
   ui.label("Ferns in the Stone", style: Style { bold: true })
   ui.label("Layer {app.layer + 1} of {layer_count}{if app.is_paused { ", paused" } else { "" }}")
+  ui.label(
+    if app.cuts_all_layers { "Tools cut all layers" } else { "Tools cut this layer" },
+    style: Style { dim: true },
+  )
+}
+
+fn minerals(app: App) {
+  for index, mineral in Mineral.all {
+    swatch = Style {
+      color: dots.terminal_color(palette.ink(mineral)),
+      background: dots.terminal_color(palette.limestone(0, 0)),
+    }
+
+    ui.styled_text(
+      [
+        Run { text: "{index + 1} " },
+        Run { text: "▐█▌", style: swatch },
+        Run {
+          text: " {mineral.title.pad_end(10)}",
+          style: Style { reverse: mineral == app.mineral },
+        },
+        Run { text: " {mineral.family.title}", style: Style { dim: true } },
+      ],
+      wraps: false,
+    )
+  }
 }
 
 fn tally(app: App) {

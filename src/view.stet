@@ -2,12 +2,17 @@
 import extra/term_ui as ui
 import extra/tui { Style }
 import ./app { App }
+import ./dials { Heading }
 import ./dots
 import ./grid { Extent, Side, max_side, min_side }
+import ./mineral { Mineral }
 import ./panel
 
 const tick = 40ms
 const footer_rows = 2
+
+// How many blocks the cursor moves with Shift.
+const stride = 5
 
 // Returns the largest slab that a terminal of this size can show whole.
 pub fn extent_to_fit(size: (Int, Int)) -> Extent {
@@ -22,6 +27,11 @@ fn side_to_fit(room: Int) -> Side { room.clamp(min_side, max_side) }
 // This runs again after every key or timer, so change the state only inside a handler.
 pub fn show(edit app: App) {
   if app.is_growing() and ui.every("seep", tick) { app.tick() }
+  ui.intercept_keys(_ => {
+    app.notice.clear()
+    false
+  })
+
   workbench(app)
   workbench_keys(edit app)
 }
@@ -35,7 +45,40 @@ fn workbench(app: App) {
     panel.show(app)
   })
 
-  footer("", "[ ] layer  Space pause  q quit")
+  footer(status(app), "c crack  p plant  x seal  f feed  q quit")
+}
+
+fn status(app: App) -> Text {
+  if not app.notice.is_empty() { return app.notice }
+  if app.pen is some(pen) {
+    return "{pen.title}: move with the arrows, and lift the pen with Esc."
+  }
+
+  if lineage_at_cursor(app) is some(description) { return description }
+  if app.is_dry() {
+    return "Nothing is seeping. Scratch a crack with c, or feed the old ones with F."
+  }
+
+  if app.slab.growth.grains.is_empty() {
+    "Plant a speck with p, for particles to stick to."
+  } else {
+    ""
+  }
+}
+
+// Says where the growth under the cursor came from.
+fn lineage_at_cursor(app: App) -> Text? {
+  growth = app.slab.growth
+  for at in app.cursor.spots(app.layer) {
+    some(:grown(id)) = app.slab.cells.get(at) else continue
+    grain = growth.grains[id]
+    if grain.parent is none { return "A speck of {grain.mineral.name}." }
+    speck = growth.grains[grain.speck]
+    distance = (growth.lineage(id).size - 1).with_noun("cell", "cells")
+    return "{grain.mineral.title}, {distance} from its speck of {speck.mineral.name} in layer {speck.at.layer + 1}."
+  }
+
+  none
 }
 
 fn footer(status: Str, keys: Str) {
@@ -44,11 +87,44 @@ fn footer(status: Str, keys: Str) {
 }
 
 fn workbench_keys(edit app: App) {
+  cursor_keys(edit app)
+  if is_typed('c') { app.toggle_pen(:scratch) }
+  if is_typed('x') { app.toggle_pen(:seal) }
+  if is_typed('e') { app.toggle_pen(:mend) }
+  if ui.is_pressed(:escape) { app.lift_pen() }
+  if is_typed('p') { app.plant() }
+  if is_typed('o') { app.drill() }
+  if is_typed('a') { app.cuts_all_layers = not app.cuts_all_layers }
+
+  for index, mineral in Mineral.all {
+    if is_digit_typed(index + 1) { app.mineral = mineral }
+  }
+
+  if is_typed('f') { app.feed_nearest() }
+  if is_typed('F') { app.feed_all() }
+
   if is_typed('[') { app.change_layer(-1) }
   if is_typed(']') { app.change_layer(1) }
   if is_typed(' ') { app.is_paused = not app.is_paused }
   if is_typed('w') { app.shows_seepage = not app.shows_seepage }
   if is_typed('q') { ui.quit() }
 }
+
+table keys_for(heading: Heading) -> (tui.Key, Char, Char) {
+  :up    => (:up, 'k', 'K')
+  :right => (:right, 'l', 'L')
+  :down  => (:down, 'j', 'J')
+  :left  => (:left, 'h', 'H')
+}
+
+fn cursor_keys(edit app: App) {
+  for heading in Heading.all {
+    (arrow, letter, capital) = keys_for(heading)
+    if ui.is_pressed(arrow) or is_typed(letter) { app.move_cursor(heading, 1) }
+    if ui.is_pressed(arrow, mods: :shift) or is_typed(capital) { app.move_cursor(heading, stride) }
+  }
+}
+
+fn is_digit_typed(digit: Int) -> Bool { is_typed(Char('0' + u8(digit))) }
 
 fn is_typed(char: Char) -> Bool { ui.is_pressed(:char(char)) }

@@ -1,5 +1,8 @@
 // A Session runs the view with no terminal.
 import ./scenes { Scene }
+import ./slab { Ground }
+
+const escape = "\x1b"
 
 type Game { app: App, session: ui.Session, screen: Text = "" }
 
@@ -58,4 +61,72 @@ test "brackets change the layer, and stop at the slab's faces" {
   expect game.screen.contains("Layer 1 of 4")
   game.press("]]]]]")
   expect game.screen.contains("Layer 4 of 4")
+}
+
+fn Game.count(self, ground: Ground) -> Int {
+  @app.slab.extent().spots_where(at => @app.slab.ground(at) == ground).size
+}
+
+test "a player can grow a fern from blank stone" {
+  var game = Game.new(:blank)
+  expect game.screen.contains("Nothing is seeping")
+  game.press("KH2cLLcJH")
+  expect game.screen.contains("Plant a speck") and game.count(:crack(:rust)) > 4 * 20
+  game.press("p")
+  expect game.screen.contains("A speck of rust.")
+  game.wait(300)
+  expect game.reading("+ stuck") > 5
+}
+
+test "arrows and letters move the cursor, which stays on the slab" {
+  var game = Game.new(:blank)
+  game.press("H".repeat(9) + "K".repeat(9) + "\x1b[B\x1b[1;2Cjl")
+  expect game.app.cursor == dots.Block { column: 6, row: 2 }
+  game.press("LJ".repeat(20))
+  expect game.app.cursor == dots.Block { column: 54, row: 21 }
+}
+
+test "a pen works until it's lifted, in all layers or in one" {
+  var game = Game.new(:blank)
+  game.press("xl")
+  expect game.screen.contains("Sealing")
+  game.press(escape)
+  game.press("l")
+  expect game.count(:sealed) == 2 * 8 * 4
+  game.press("haeeh")
+  expect game.count(:sealed) == 2 * 8 * 4 - 8
+}
+
+test "a speck can't be planted in a seal, and the notice lasts until the next key" {
+  var game = Game.new(:blank)
+  game.press("xxp")
+  expect game.screen.contains("needs plain stone") and game.app.slab.growth.grains.is_empty()
+  game.press("l")
+  expect not game.screen.contains("needs plain stone")
+}
+
+test "f feeds one crack, and F feeds them all" {
+  var game = Game.new(:ferns)
+  game.press("HH5f")
+  expect game.count(:crack(:manganese)) == 0 and game.count(:crack(:rust)) > 0
+  game.press("F")
+  expect game.count(:crack(:rust)) == 0 and game.screen.contains("Azurite now seeps")
+}
+
+test "o drills through the slab" {
+  var game = Game.new(:blank)
+  game.press("o")
+  corner = game.app.cursor.corner()
+  for layer in 0..3 {
+    expect game.app.slab.pores.get(corner.in_layer(layer)) == true
+  }
+}
+
+test "the status line traces growth to its speck" {
+  var game = Game.new(:ferns)
+  game.wait(250)
+  tip = game.app.slab.growth.grains.last_where(grain => grain.at.layer == 1) else panic("no growth")
+  block = dots.block_of(tip.at)
+  game.press("HK".repeat(9) + "l".repeat(block.column) + "j".repeat(block.row))
+  expect game.screen.contains("from its speck of manganese in layer")
 }
