@@ -1,6 +1,6 @@
 // The state of a game, and what the player can do to it.
 import random { Rng }
-import ./dials { Dials, Heading }
+import ./dials { Dial, Dials, Heading }
 import ./dots { Block }
 import ./grid { Extent, Layer, all_layers }
 import ./mineral { Mineral }
@@ -21,6 +21,7 @@ pub type App {
   pub readonly dials: Dials,
   pub readonly cursor: Block,
   pub readonly layer: Layer = scenes.showcase,
+  pub readonly dial: Dial = :texture,
   pub readonly pen: Pen? = none,
   pub mineral: Mineral = :manganese,
   pub cuts_all_layers: Bool = true,
@@ -54,6 +55,17 @@ pub fn App.tick(edit self) {
 // Looks one layer deeper or shallower, if there is one.
 pub fn App.change_layer(edit self, by: Int) {
   if Layer.of(@layer + by) is some(layer) { @layer = layer }
+}
+
+// Selects a later or an earlier dial, going around at the ends.
+pub fn App.select_dial(edit self, by: Int) {
+  @dial = Dial.all[(Int(@dial) + by).floor_mod(Dial.all.size)]
+  @notice = @dial.hint
+}
+
+pub fn App.turn_dial(edit self, by: Int) {
+  @dials.turn(@dial, by)
+  @notice = @dial.hint
 }
 
 // Moves the cursor this many blocks in one direction, or as far as the slab's edge.

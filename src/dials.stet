@@ -25,6 +25,41 @@ pub data Dials {
   speed: Notch = 3,
 }
 
+pub table Dial | title: Str | hint: Str {
+  texture      | "Texture"  | "Low grows feathers, and high grows moss."
+  current      | "Current"  | "A strong current grows tall fronds that lean into it."
+  heading      | "Heading"  | "The way that the current runs."
+  flow         | "Flow"     | "Thousands of particles that the cracks keep wandering."
+  pores        | "Pores"    | "How freely particles pass between layers. At 0 they don't."
+  speed        | "Speed"    | "How fast time passes."
+}
+
+// Returns none for the heading, which goes around and has no scale.
+pub fn Dials.notch(self, dial: Dial) -> Notch? {
+  match dial {
+    :texture => @texture
+    :current => @current
+    :heading => none
+    :flow => @flow
+    :pores => @pores
+    :speed => @speed
+  }
+}
+
+// Turns a dial by some notches, as far as its stop.
+pub fn Dials.turn(edit self, dial: Dial, by: Int) {
+  match dial {
+    :texture => @texture = turned(@texture, by)
+    :current => @current = turned(@current, by)
+    :heading => @heading = Heading.all[(Int(@heading) + by).floor_mod(Heading.all.size)]
+    :flow => @flow = turned(@flow, by)
+    :pores => @pores = turned(@pores, by)
+    :speed => @speed = turned(@speed, by)
+  }
+}
+
+fn turned(notch: Notch, by: Int) -> Notch { (notch + by).clamp(0, max_notch) }
+
 // Returns the chance of sticking, for a particle that touches this many grains that accept it.
 //
 // Feathers come from sticking at the first touch of a tip and seldom in a crevice. Moss comes from

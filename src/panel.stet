@@ -2,6 +2,7 @@
 import extra/term_ui as ui
 import extra/tui { Run, Style }
 import ./app { App }
+import ./dials { Dial, max_notch }
 import ./dots
 import ./grid { layer_count }
 import ./mineral { Mineral }
@@ -13,6 +14,7 @@ pub fn show(app: App) {
   ui.column(width: :fixed(width), gap: 1, padding: (1, 0), () => {
     ui.column(() => heading(app))
     ui.column(() => minerals(app))
+    ui.column(() => dial_rows(app))
     ui.column(() => tally(app))
   })
 }
@@ -42,6 +44,23 @@ fn minerals(app: App) {
           style: Style { reverse: mineral == app.mineral },
         },
         Run { text: " {mineral.family.title}", style: Style { dim: true } },
+      ],
+      wraps: false,
+    )
+  }
+}
+
+fn dial_rows(app: App) {
+  for dial in Dial.all {
+    setting = match app.dials.notch(dial) {
+      some(notch) => "{"■".repeat(notch)}{"·".repeat(max_notch - notch)} {notch}"
+      none => "{app.dials.heading.name}"
+    }
+
+    ui.styled_text(
+      [
+        Run { text: dial.title.pad_end(8), style: Style { reverse: dial == app.dial } },
+        Run { text: " {setting}" },
       ],
       wraps: false,
     )

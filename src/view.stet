@@ -45,7 +45,7 @@ fn workbench(app: App) {
     panel.show(app)
   })
 
-  footer(status(app), "c crack  p plant  x seal  f feed  q quit")
+  footer(status(app), "c crack  p plant  f feed  Tab +/- dials  q quit")
 }
 
 fn status(app: App) -> Text {
@@ -102,6 +102,11 @@ fn workbench_keys(edit app: App) {
 
   if is_typed('f') { app.feed_nearest() }
   if is_typed('F') { app.feed_all() }
+
+  if ui.is_pressed(:tab) { app.select_dial(1) }
+  if ui.is_pressed(:tab, mods: :shift) { app.select_dial(-1) }
+  if is_typed('+') or is_typed('=') { app.turn_dial(1) }
+  if is_typed('-') { app.turn_dial(-1) }
 
   if is_typed('[') { app.change_layer(-1) }
   if is_typed(']') { app.change_layer(1) }

@@ -130,3 +130,13 @@ test "the status line traces growth to its speck" {
   game.press("HK".repeat(9) + "l".repeat(block.column) + "j".repeat(block.row))
   expect game.screen.contains("from its speck of manganese in layer")
 }
+
+test "Tab picks a dial, and + and - turn it as far as its stops" {
+  var game = Game.new(:blank)
+  game.press("+".repeat(12) + "\t" + "-".repeat(12) + "\t+++")
+  expect game.screen.contains("Texture  ■■■■■■■■■ 9")
+    and game.screen.contains("Current  ········· 0")
+  expect game.screen.contains("Heading  right")
+  game.press("\x1b[Z".repeat(3) + "=")
+  expect game.app.dials.speed == 4 and game.screen.contains("How fast time passes")
+}
