@@ -96,6 +96,8 @@ pub fn Slab.ground(self, at: Spot) -> Ground? {
   if @cells.get(at) is some(:bare(ground)) { ground } else { none }
 }
 
+pub fn Slab.is_crack(self, at: Spot) -> Bool { @ground(at) is some(:crack(_) | :dry_crack) }
+
 // Cracks, seals or mends one cell, unless something has grown there. Sealing a cell washes out the
 // particles in it.
 pub fn Slab.carve(edit self, at: Spot, ground: Ground) {

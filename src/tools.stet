@@ -50,7 +50,7 @@ pub fn feed_nearest(edit slab: Slab, near: Spot, mineral: Mineral) -> Bool {
     slab.carve(at, :crack(mineral))
     for (x, y, layers) in neighbors {
       next = at.moved(x, y, layers)
-      if is_crack(slab, next) and not seen.has(next) {
+      if slab.is_crack(next) and not seen.has(next) {
         seen.add(next)
         waiting.push(next)
       }
@@ -67,6 +67,4 @@ pub fn feed_all(edit slab: Slab, mineral: Mineral) -> Bool {
   not cracks.is_empty()
 }
 
-fn all_cracks(slab: Slab) -> List<Spot> { slab.extent().spots_where(at => is_crack(slab, at)) }
-
-fn is_crack(slab: Slab, at: Spot) -> Bool { slab.ground(at) is some(:crack(_) | :dry_crack) }
+fn all_cracks(slab: Slab) -> List<Spot> { slab.extent().spots_where(at => slab.is_crack(at)) }

@@ -1,0 +1,193 @@
+// Paints a face of a split slab as a picture to keep.
+import shading { Vec2, noise, saturate, vec2, vec3 }
+import splitmix
+import ./face { Face, Showing }
+import ./grid { Extent, Layer, Spot, neighbors }
+import ./growth { Growth }
+import ./palette { Color }
+import ./png { Image }
+import ./slab { Slab }
+
+// The longer side of a picture is about this many pixels, unless the slab is tiny or huge.
+const preferred_size = 1600
+const min_pixels_per_cell = 3
+const max_pixels_per_cell = 9
+
+// The rusty stain that minerals leave in the stone around them.
+const halo_color = vec3(196, 146, 84)
+
+// A line with round ends, in cells. Its edge fades over `softness`.
+data Stroke { from: Vec2, to: Vec2, radius: F32, softness: F32, color: Color }
+
+// Ink that hasn't been laid on the stone yet. Strokes that overlap in it don't darken each other.
+type Ink { coverage: F32 = 0, color: Color = Color.zero() }
+
+type Canvas { width: Size, height: Size, scale: F32, pixels: List<Color>, wet: List<Ink> }
+
+pub fn pixels_per_cell(extent: Extent) -> Size {
+  (preferred_size / max(extent.width, extent.height)).clamp(
+    min_pixels_per_cell, max_pixels_per_cell,
+  )
+}
+
+pub fn paint(slab: Slab, face: Face) -> Image {
+  var canvas = Canvas.of_limestone(slab.extent())
+  (weights, tints) = (slab.growth.weights(), blended_tints(slab.growth))
+  for _, (layer, showing) in reverse face.layers() {
+    branches = branch_strokes(slab, layer, weights, tints, showing)
+    if showing is :bare {
+      canvas.lay(
+        branches.map(stroke => Stroke {
+          ..stroke,
+          radius: 1.2,
+          softness: 5,
+          color: halo_color.mix(stroke.color, 0.3),
+        }),
+        0.2,
+      )
+      canvas.lay(ground_strokes(slab, layer), 0.6)
+    }
+
+    canvas.lay(branches, showing.strength)
+  }
+
+  canvas.to_image(face.is_mirrored())
+}
+
+// Each grain takes on some of its parent's color, so mixed minerals shade into each other and don't
+// speckle.
+fn blended_tints(growth: Growth) -> List<Color> {
+  var tints = List<Color>()
+  for grain in growth.grains {
+    own = palette.ink(grain.mineral)
+    tints.push(if grain.parent is some(parent) { own.mix(tints[parent], 0.6) } else { own })
+  }
+
+  tints
+}
+
+// Each grain is joined to its parent, by a line that's thicker the more it carries.
+fn branch_strokes(
+  slab: Slab,
+  layer: Layer,
+  weights: [Int],
+  tints: [Color],
+  showing: Showing,
+) -> List<Stroke> {
+  softness: F32 = match showing {
+    :bare => 0.2
+    :imprint => 0.5
+    :buried => 1.6
+  }
+
+  grains = slab.growth.grains
+  var strokes = List<Stroke>()
+  for id, grain in grains {
+    if grain.at.layer != layer { continue }
+    root = if grain.parent is some(parent) { grains[parent].at } else { grain.at }
+    strokes.push(Stroke {
+      from: center(root),
+      to: center(grain.at),
+      radius: if grain.parent is none { 0.9 } else { 0.24 + 0.06 * shading.ln(F32(weights[id])) },
+      softness,
+      color: tints[id],
+    })
+  }
+
+  strokes
+}
+
+// Cracks are hairlines, and seals are veins of gray.
+fn ground_strokes(slab: Slab, layer: Layer) -> List<Stroke> {
+  var strokes = List<Stroke>()
+  for at in slab.extent().spots_where(at => at.layer == layer) {
+    from = center(at)
+    if slab.ground(at) == :sealed {
+      strokes.push(Stroke { from, to: from, radius: 1.1, softness: 0.4, color: palette.seal })
+    } else if slab.is_crack(at) {
+      for (x, y, _) in neighbors {
+        if not slab.is_crack(at.moved(x, y)) { continue }
+        to = center(at.moved(x, y))
+        strokes.push(Stroke { from, to, radius: 0.2, softness: 0.4, color: palette.crack })
+      }
+    }
+  }
+
+  strokes
+}
+
+// Returns a point near the middle of a cell. It's a little off, which hides the grid.
+fn center(at: Spot) -> Vec2 {
+  vec2(
+    F32(at.x) + 0.25 + 0.5 * scatter(at.x, at.y, 0),
+    F32(at.y) + 0.25 + 0.5 * scatter(at.x, at.y, 1),
+  )
+}
+
+// Returns a number from 0 to 1 that looks random, but depends only on the arguments.
+fn scatter(x: Int, y: Int, variant: Int) -> F32 {
+  F32(splitmix.mix(u64.wrap((variant << 40) + (y << 20) + x)) >> 48) / 65536
+}
+
+fn Canvas.of_limestone(extent: Extent) -> Canvas {
+  cell = pixels_per_cell(extent)
+  (width, height, scale) = (extent.width * cell, extent.height * cell, F32(cell))
+  pixels = List.filled_by(width * height, index => {
+    (x, y) = (F32(index % width), F32(index / width))
+
+    // Light from the upper left catches the roughness of the split.
+    slope = roughness(x, y) - roughness(x - 1, y - 1)
+    grit = scatter(index % width, index / width, 2) - 0.5
+    palette.limestone(x / scale, y / scale) * (1 + 0.06 * slope + 0.02 * grit)
+  })
+
+  Canvas { width, height, scale, pixels, wet: List.filled(width * height, Ink {}) }
+}
+
+fn roughness(x: F32, y: F32) -> F32 {
+  6 * noise(vec2(x + 0.4 * y, y - 0.4 * x) / 61)
+    + 1.5 * noise(vec2(x - 0.7 * y, y + 0.7 * x) / 17)
+    + 0.4 * noise(vec2(x, y) / 3.3)
+}
+
+fn Canvas.lay(edit self, strokes: [Stroke], strength: F32) {
+  for stroke in strokes { @trace_out(stroke) }
+  for index in 0..@pixels.size {
+    ink = replace(edit @wet[index], Ink {})
+    @pixels[index] = @pixels[index].mix(ink.color, ink.coverage * strength)
+  }
+}
+
+fn Canvas.trace_out(edit self, stroke: Stroke) {
+  reach = stroke.radius + stroke.softness / 2
+  low = (stroke.from.min(stroke.to) - vec2(reach, reach)) * @scale
+  high = (stroke.from.max(stroke.to) + vec2(reach, reach)) * @scale
+  for y in pixel(low.y, @height)..=pixel(high.y, @height) {
+    for x in pixel(low.x, @width)..=pixel(high.x, @width) {
+      point = vec2(F32(x) + 0.5, F32(y) + 0.5) / @scale
+      coverage = saturate((reach - stroke.distance(point)) / stroke.softness)
+      edit ink = @wet[y * @width + x]
+      if coverage > ink.coverage { ink = Ink { coverage, color: stroke.color } }
+    }
+  }
+}
+
+fn pixel(position: F32, side: Size) -> Int { F64(position).to_int_clamped(0, side - 1) }
+
+fn Stroke.distance(self, point: Vec2) -> F32 {
+  (along, offset) = (@to - @from, point - @from)
+  if along == Vec2.zero() { return offset.length() }
+  (offset - along * saturate(offset.dot(along) / along.length_squared())).length()
+}
+
+fn Canvas.to_image(self, is_mirrored: Bool) -> Image {
+  var bytes = List<u8>()
+  for row in @pixels.chunks(@width) {
+    for x in 0..row.size {
+      (red, green, blue) = palette.to_bytes(row[if is_mirrored { row.size - 1 - x } else { x }])
+      bytes.extend([red, green, blue])
+    }
+  }
+
+  Image { width: @width, height: @height, pixels: bytes }
+}
