@@ -2,6 +2,7 @@
 import random { Rng }
 import ./dials { Dial, Dials, Heading }
 import ./dots { Block }
+import ./face { Face, Seam }
 import ./grid { Extent, Layer, all_layers }
 import ./mineral { Mineral }
 import ./scenes { Scene }
@@ -22,6 +23,8 @@ pub type App {
   pub readonly cursor: Block,
   pub readonly layer: Layer = scenes.showcase,
   pub readonly dial: Dial = :texture,
+  // The face that's on show, while the slab is split.
+  pub readonly face: Face? = none,
   pub readonly pen: Pen? = none,
   pub mineral: Mineral = :manganese,
   pub cuts_all_layers: Bool = true,
@@ -46,7 +49,7 @@ pub fn App.is_dry(self) -> Bool {
   @slab.particles.is_empty() and (@dials.flow == 0 or seep.open_cracks(@slab).is_empty())
 }
 
-pub fn App.is_growing(self) -> Bool { not @is_paused and not @is_dry() }
+pub fn App.is_growing(self) -> Bool { not @is_paused and @face is none and not @is_dry() }
 
 pub fn App.tick(edit self) {
   seep.advance(edit @slab, @dials, edit @rng, @dials.steps_per_tick(@slab.extent()))
@@ -153,3 +156,20 @@ pub fn App.feed_all(edit self) {
     "The slab has no crack. Press c to scratch one."
   }
 }
+
+// Splits the slab so that the layer in view is laid bare.
+pub fn App.split(edit self) {
+  @lift_pen()
+  @face = if @layer == 0 { Face { seam: 0, half: :upper } } else { Face { seam: @layer - 1 } }
+}
+
+// Splits it one seam deeper or shallower, if there is one.
+pub fn App.change_seam(edit self, by: Int) {
+  if @face is some(shown) and Seam.of(shown.seam + by) is some(seam) {
+    @face = Face { ..shown, seam }
+  }
+}
+
+pub fn App.show_other_half(edit self) { @face = @face.map(shown => shown.opposite()) }
+
+pub fn App.close_slab(edit self) { @face = none }

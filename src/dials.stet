@@ -17,11 +17,11 @@ pub table Heading | step: Step {
 }
 
 pub data Dials {
-  texture: Notch = 1,  // from feathery to mossy
-  current: Notch = 4,
+  texture: Notch = 2,  // from feathery to mossy
+  current: Notch = 5,
   heading: Heading = :down,
   flow: Notch = 2,
-  pores: Notch = 5,
+  pores: Notch = 3,
   speed: Notch = 3,
 }
 
@@ -68,7 +68,7 @@ pub fn Dials.sticking_chance(self, hosts: Int) -> F64 {
   require hosts >= 1
 
   texture = F64(@texture)
-  min(0.64.pow(texture) * F64(hosts).pow(0.55 * texture - 3.0), 1.0)
+  min(0.55.pow(texture) * F64(hosts).pow(0.5 * texture - 2.0), 1.0)
 }
 
 // Returns the chance that a step follows the current, and isn't left to luck.

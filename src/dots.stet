@@ -1,6 +1,7 @@
 // Draws a slab on the terminal in Braille, with one dot for each cell.
 import arrays
 import extra/tui { Frame, Style }
+import ./face { Face }
 import ./grid { Extent, Layer, Spot, all_layers }
 import ./palette { Color }
 import ./slab { Slab }
@@ -85,6 +86,29 @@ pub fn draw_layer(edit frame: Frame, slab: Slab, layer: Layer, focus: Block, sho
       background: stone,
     }
   })
+}
+
+// Draws a face of the split slab, with no cursor, particles or pores.
+pub fn draw_face(edit frame: Frame, slab: Slab, face: Face, focus: Block) {
+  layers = face.layers()
+  last_x = slab.extent().width - 1
+  draw_blocks(edit frame, slab.extent(), focus, block => {
+    stone = stone_behind(block)
+    for (layer, showing) in layers {
+      spots = arrays.map(block.spots(layer), at => if face.is_mirrored() {
+        Spot { ..at, x: last_x - at.x }
+      } else {
+        at
+      })
+
+      if showing is :bare and solid_glyph(slab, spots, stone) is some(glyph) { return glyph }
+      if growth_mark(slab, spots) is some(mark) { return mark.on(stone, showing.strength) }
+    }
+
+    Glyph { char: ' ', color: stone, background: stone }
+  })
+
+  frame.cursor = none
 }
 
 // Fills the frame with a slab's blocks, and puts its cursor on `focus`.

@@ -11,6 +11,9 @@ import ./grid { Extent, Side }
 import ./scenes { Scene }
 import ./view
 
+// No picture replaces a file, because the only way to write one is `save_new`.
+claim never uses files except [io.make_folders, io.save_new]
+
 // Grows mineral ferns in a slab of limestone. Press ? in it to see the keys.
 data Options {
   scene: Scene = :ferns,  // the slab to start with

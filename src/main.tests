@@ -1,9 +1,11 @@
 // These tests run the real main on a fake terminal. Time is simulated, so waiting takes no time.
 import sockets { FakeSignals }
-import system { FakeEnv, FakeLog, FakeStdin, FakeStdout }
+import system { FakeDisk, FakeEnv, FakeLog, FakeStdin, FakeStdout }
 import unix { FakeTerminal }
+import extra/tui
 
 with Env = FakeEnv.new(),
+  Fs, Disk = FakeDisk.new(),
   Log = FakeLog.new(),
   Signals = FakeSignals.new(),
   Stdin = FakeStdin { input: [], stays_open: true },
@@ -39,4 +41,41 @@ test "it says so if there's no terminal" {
 test "a slab that's too large or too small is refused" {
   Env.arguments = ["--width", each("15", "1025")]
   expect main() == 2
+}
+
+// Returns what the terminal showed just before it was put back.
+fn last_screen() -> Text {
+  var pane = tui.Pane.new(80, 24, 0)
+  _ = pane.push(Stdout.out.cut_bytes("\x1b[?1049l").0)
+  pane.frame(0).text()
+}
+
+// Splits a small slab, presses these keys and stops the program.
+fn split_and_press(keys: Str) {
+  run_as_written()
+  Env.arguments = ["--width", "16", "--height", "16"]
+  Stdin.after(200ms, "\r{keys}")
+  Signals.after(400ms, :term)  // A key would clear the notice.
+  _ = main()
+}
+
+test "each picture gets a new name, and files that were there are left alone" {
+  Fs.files["pictures/fern-002.png"] = copy "mine".bytes
+  split_and_press("ss")
+  expect Fs.files["pictures/fern-002.png"] == "mine" and Fs.files.size == 3
+  expect Fs.files["pictures/fern-001.png"][1..4] == "PNG"
+  expect Fs.files["pictures/fern-003.png"] == Fs.files["pictures/fern-001.png"]
+  expect last_screen().contains("Saved pictures/fern-003.png")
+}
+
+test "a picture that can't be saved says so" {
+  Fs.free_bytes = 0
+  split_and_press("s")
+  expect last_screen().contains("Not saved") and Fs.files.is_empty()
+}
+
+test "a file where the folder should be is an error, and is left alone" {
+  Fs.files["pictures"] = copy "mine".bytes
+  split_and_press("s")
+  expect last_screen().contains("Not saved") and Fs.files["pictures"] == "mine"
 }

@@ -14,7 +14,7 @@ pub table Scene | title: Str {
   blank         | "Blank stone"
 }
 
-// The layer in which a scene is best seen.
+// The layer that's in view at first, which has another on each side.
 pub const showcase: Layer = 1
 
 const cells_per_pore = 200
@@ -22,8 +22,8 @@ const cells_per_pore = 200
 pub fn Scene.dials(self) -> Dials {
   match self {
     :ferns | :blank => Dials {}
-    :rosette => Dials { texture: 2, current: 0, speed: 5 }
-    :moss => Dials { texture: 7, current: 0, speed: 5 }
+    :rosette => Dials { texture: 4, current: 0, speed: 5 }
+    :moss => Dials { texture: 8, current: 0, flow: 4, speed: 6 }
   }
 }
 
@@ -63,7 +63,8 @@ fn on_ring(corner: Int, corners: Int) -> (F64, F64) {
 
 fn lay_out_moss(edit slab: Slab, edit rng: Rng) {
   crack(edit slab, (5.0, 8.0), (42.0, 14.0), :malachite, edit rng)
-  crack(edit slab, (58.0, 14.0), (95.0, 8.0), :ochre, edit rng)
+  crack(edit slab, (58.0, 14.0), (78.0, 8.0), :ochre, edit rng)
+  crack(edit slab, (94.0, 12.0), (96.0, 40.0), :rust, edit rng)
   crack(edit slab, (30.0, 92.0), (70.0, 90.0), :erythrite, edit rng)
   plant(edit slab, (20.0, 60.0), :malachite)
   plant(edit slab, (80.0, 60.0), :rust)
@@ -83,8 +84,8 @@ fn crack(edit slab: Slab, from: (F64, F64), to: (F64, F64), mineral: Mineral, ed
   tools.scratch(edit slab, place(extent, from), place(extent, to), all_layers, mineral, edit rng)
 }
 
-// Plants a speck in each of the two middle layers. The outer ones catch growth through the pores.
+// Plants a speck in every layer, so that every seam has something to show.
 fn plant(edit slab: Slab, percent: (F64, F64), mineral: Mineral) {
   point = place(slab.extent(), percent)
-  for layer in [showcase, showcase + 1] { _ = slab.plant(point.in_layer(layer), mineral) }
+  for layer in all_layers { _ = slab.plant(point.in_layer(layer), mineral) }
 }

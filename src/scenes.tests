@@ -10,7 +10,7 @@ test "each scene but the blank one grows by itself, in every layer" {
 }
 
 test "the smallest slab has room for a scene's specks" {
-  (scene, specks) = each((Scene.ferns, 8), (Scene.rosette, 2), (Scene.moss, 6), (Scene.blank, 0))
+  (scene, specks) = each((Scene.ferns, 16), (Scene.rosette, 4), (Scene.moss, 12), (Scene.blank, 0))
   var rng = random.new(1)
   slab = scene.lay_out(Extent { width: grid.min_side, height: grid.min_side }, edit rng)
   expect slab.growth.grains.size == specks

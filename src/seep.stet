@@ -20,6 +20,12 @@ pub fn advance(edit slab: Slab, dials: Dials, edit rng: Rng, steps: Int) {
   // Cracks that are shorter than this in all let in less, or the last open stretch would get the
   // whole flow and grow a blot.
   full_length = 3 * slab.extent().width
+
+  // The stone drains slowly everywhere, so particles that are walled in don't stay forever. On
+  // average one has time to wander across the slab, or much less once the cracks are dry.
+  area = slab.extent().width * slab.extent().height
+  mean_life = if cracks.is_empty() { area / 20 } else { area }
+
   for _ in 0..steps {
     room = dials.population() - slab.particles.size
     for _ in 0..min(room, dials.population() / filling_steps) {
@@ -27,7 +33,13 @@ pub fn advance(edit slab: Slab, dials: Dials, edit rng: Rng, steps: Int) {
     }
 
     // Going backward, a particle that leaves is replaced by one that has had its turn.
-    for index in reverse 0..slab.particles.size { take_turn(edit slab, index, dials, edit rng) }
+    for index in reverse 0..slab.particles.size {
+      if rng.below(mean_life) == 0 {
+        slab.wash_out(index)
+      } else {
+        take_turn(edit slab, index, dials, edit rng)
+      }
+    }
   }
 }
 
@@ -36,10 +48,6 @@ pub fn open_cracks(slab: Slab) -> List<Spot> {
 }
 
 fn take_turn(edit slab: Slab, index: Size, dials: Dials, edit rng: Rng) {
-  // The stone drains slowly everywhere, so particles that are walled in don't stay forever. On
-  // average, one has time to wander across the slab.
-  if rng.below(slab.extent().width * slab.extent().height) == 0 { return slab.wash_out(index) }
-
   step = choose_step(slab, slab.particles[index].at, dials, edit rng)
   if slab.step(index, step) is not :left_slab { try_sticking(edit slab, index, dials, edit rng) }
 }
@@ -57,9 +65,9 @@ fn try_sticking(edit slab: Slab, index: Size, dials: Dials, edit rng: Rng) {
   particle = slab.particles[index]
   var hosts = 0, chosen = particle.at
   for (x, y, layers) in neighbors {
-    if layers != 0 and dials.pores == 0 { continue }
     neighbor = particle.at.moved(x, y, layers)
     if slab.host(particle, neighbor) is none { continue }
+    if layers != 0 and not rng.chance(dials.pore_chance()) { continue }
 
     // This leaves each host equally likely to be chosen.
     hosts += 1

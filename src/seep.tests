@@ -87,8 +87,9 @@ test "outer branches starve the inner ones" {
 }
 
 test "growth chokes the cracks that it nears, and then the slab drains" {
-  slab = grown(garden(), Dials { flow: 3, current: 9 }, 4000)
-  expect open_cracks(slab).is_empty() and slab.particles.is_empty()
+  slab = grown(garden(), Dials { flow: 3, current: 9 }, 3000)
+  expect open_cracks(slab).is_empty()
+  expect grown(slab, Dials { flow: 3, current: 9 }, 1000).particles.is_empty()
 }
 
 test "with no flow, nothing is released" {

@@ -1,12 +1,16 @@
 // What the screen shows, and what each key does.
 import extra/term_ui as ui
 import extra/tui { Style }
+import ./album
 import ./app { App }
 import ./dials { Heading }
 import ./dots
+import ./face { Face }
 import ./grid { Extent, Side, max_side, min_side }
 import ./mineral { Mineral }
 import ./panel
+import ./picture
+import ./png
 
 const tick = 40ms
 const footer_rows = 2
@@ -32,8 +36,39 @@ pub fn show(edit app: App) {
     false
   })
 
-  workbench(app)
-  workbench_keys(edit app)
+  if app.face is some(face) {
+    split_slab(app, face)
+    split_keys(edit app, face)
+  } else {
+    workbench(app)
+    workbench_keys(edit app)
+  }
+
+  cursor_keys(edit app)
+  if is_typed('q') { ui.quit() }
+}
+
+fn split_slab(app: App, face: Face) {
+  ui.canvas((edit frame) => dots.draw_face(edit frame, app.slab, face, app.cursor))
+  title = "The {face.half.name} half, split between layers {face.seam + 1} and {face.seam + 2}."
+  footer(
+    if app.notice.is_empty() { title } else { app.notice },
+    "s save  Tab other half  [ ] other seam  Enter close  q quit",
+  )
+}
+
+fn split_keys(edit app: App, face: Face) {
+  if is_typed('s') { app.notice = save_picture(app, face) }
+  if ui.is_pressed(:tab) { app.show_other_half() }
+  if is_typed('[') { app.change_seam(-1) }
+  if is_typed(']') { app.change_seam(1) }
+  if ui.is_pressed(:enter) or ui.is_pressed(:escape) { app.close_slab() }
+}
+
+// Returns what to tell the player.
+fn save_picture(app: App, face: Face) -> Text {
+  name = album.save(png.encode(picture.paint(app.slab, face))) catch e { return "Not saved: {e}" }
+  "Saved {name}"
 }
 
 fn workbench(app: App) {
@@ -45,7 +80,7 @@ fn workbench(app: App) {
     panel.show(app)
   })
 
-  footer(status(app), "c crack  p plant  f feed  Tab +/- dials  q quit")
+  footer(status(app), "c crack  p plant  f feed  Tab +/- dials  Enter split  q quit")
 }
 
 fn status(app: App) -> Text {
@@ -87,7 +122,6 @@ fn footer(status: Str, keys: Str) {
 }
 
 fn workbench_keys(edit app: App) {
-  cursor_keys(edit app)
   if is_typed('c') { app.toggle_pen(:scratch) }
   if is_typed('x') { app.toggle_pen(:seal) }
   if is_typed('e') { app.toggle_pen(:mend) }
@@ -112,7 +146,7 @@ fn workbench_keys(edit app: App) {
   if is_typed(']') { app.change_layer(1) }
   if is_typed(' ') { app.is_paused = not app.is_paused }
   if is_typed('w') { app.shows_seepage = not app.shows_seepage }
-  if is_typed('q') { ui.quit() }
+  if ui.is_pressed(:enter) { app.split() }
 }
 
 table keys_for(heading: Heading) -> (tui.Key, Char, Char) {

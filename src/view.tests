@@ -1,8 +1,11 @@
 // A Session runs the view with no terminal.
+import system { FakeDisk }
 import ./scenes { Scene }
 import ./slab { Ground }
 
 const escape = "\x1b"
+
+with Fs, Disk = FakeDisk.new()
 
 type Game { app: App, session: ui.Session, screen: Text = "" }
 
@@ -139,4 +142,34 @@ test "Tab picks a dial, and + and - turn it as far as its stops" {
   expect game.screen.contains("Heading  right")
   game.press("\x1b[Z".repeat(3) + "=")
   expect game.app.dials.speed == 4 and game.screen.contains("How fast time passes")
+}
+
+test "the slab splits between any two layers, and grows on once it's closed" {
+  var game = Game.new(:ferns)
+  game.press("\r")
+  for (keys, title) in [("[", "1 and 2"), ("]", "2 and 3"), ("]]", "3 and 4")] {
+    game.press(keys)
+    expect game.screen.contains("The lower half, split between layers {title}")
+  }
+
+  game.wait(3)
+  expect game.app.slab.released == 0
+  game.press("\r")
+  game.wait(3)
+  expect game.reading("Released") > 0
+}
+
+test "splitting lays bare the layer that was in view, and lifts the pen" {
+  (keys, layer) = each(("[", 0), ("", 1), ("]", 2), ("]]", 3))
+  var game = Game.new(:blank)
+  game.press("{keys}c\r")
+  expect game.app.face is some(face) and face.layers()[0].0 == layer and game.app.pen is none
+}
+
+test "the other half is a mirror image" {
+  var game = Game.new(:blank)
+  game.press("HK".repeat(9) + "p\r")
+  expect game.screen.lines()[0] == " ".repeat(12) + "⠁"
+  game.press("\t")
+  expect game.screen.lines()[0] == " ".repeat(12 + 54) + "⠈"
 }
