@@ -17,6 +17,8 @@ pub table Pen | title: Str {
   mend        | "Mending"
 }
 
+pub type Dialog = help | new_slab | quit
+
 pub type App {
   pub readonly slab: Slab,
   pub readonly dials: Dials,
@@ -26,6 +28,7 @@ pub type App {
   // The face that's on show, while the slab is split.
   pub readonly face: Face? = none,
   pub readonly pen: Pen? = none,
+  pub dialog: Dialog? = none,
   pub mineral: Mineral = :manganese,
   pub cuts_all_layers: Bool = true,
   pub notice: Text = "",
@@ -44,12 +47,20 @@ pub fn App.new(scene: Scene, extent: Extent, seed: u64) -> App {
   App { slab, dials: scene.dials(), cursor, rng }
 }
 
+// Throws the slab away, and starts again with one of the same size.
+pub fn App.restart(edit self, scene: Scene) {
+  seed = @rng.next()
+  self = App.new(scene, @slab.extent(), seed)
+}
+
 // Returns whether there's nothing wandering, and nothing to come.
 pub fn App.is_dry(self) -> Bool {
   @slab.particles.is_empty() and (@dials.flow == 0 or seep.open_cracks(@slab).is_empty())
 }
 
-pub fn App.is_growing(self) -> Bool { not @is_paused and @face is none and not @is_dry() }
+pub fn App.is_growing(self) -> Bool {
+  not @is_paused and @face is none and @dialog is none and not @is_dry()
+}
 
 pub fn App.tick(edit self) {
   seep.advance(edit @slab, @dials, edit @rng, @dials.steps_per_tick(@slab.extent()))

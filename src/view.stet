@@ -3,10 +3,12 @@ import extra/term_ui as ui
 import extra/tui { Style }
 import ./album
 import ./app { App }
+import ./dialogs
 import ./dials { Heading }
 import ./dots
 import ./face { Face }
 import ./grid { Extent, Side, max_side, min_side }
+import ./keys { is_digit_typed, is_typed }
 import ./mineral { Mineral }
 import ./panel
 import ./picture
@@ -45,7 +47,10 @@ pub fn show(edit app: App) {
   }
 
   cursor_keys(edit app)
-  if is_typed('q') { ui.quit() }
+  if is_typed('n') { app.dialog = :new_slab }
+  if is_typed('?') { app.dialog = :help }
+  if is_typed('q') { app.dialog = :quit }
+  dialogs.show(edit app)
 }
 
 fn split_slab(app: App, face: Face) {
@@ -80,7 +85,7 @@ fn workbench(app: App) {
     panel.show(app)
   })
 
-  footer(status(app), "c crack  p plant  f feed  Tab +/- dials  Enter split  q quit")
+  footer(status(app), "c crack  p plant  f feed  Tab +/- dials  Enter split  ? all keys  q quit")
 }
 
 fn status(app: App) -> Text {
@@ -163,7 +168,3 @@ fn cursor_keys(edit app: App) {
     if ui.is_pressed(arrow, mods: :shift) or is_typed(capital) { app.move_cursor(heading, stride) }
   }
 }
-
-fn is_digit_typed(digit: Int) -> Bool { is_typed(Char('0' + u8(digit))) }
-
-fn is_typed(char: Char) -> Bool { ui.is_pressed(:char(char)) }

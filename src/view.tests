@@ -173,3 +173,42 @@ test "the other half is a mirror image" {
   game.press("\t")
   expect game.screen.lines()[0] == " ".repeat(12 + 54) + "⠈"
 }
+
+test "? lists every key on a small screen, and time stops behind it" {
+  var game = Game.new(:ferns)
+  game.press("?")
+  game.wait(3)
+  expect game.screen.contains("plant a speck") and game.screen.contains("Esc close")
+  expect not game.screen.contains("…") and game.app.slab.released == 0
+  game.press(escape)
+  expect game.app.dialog is none
+}
+
+test "a slab isn't thrown away by one key" {
+  var game = Game.new(:ferns)
+  for keys in ["n", escape, "q", escape] { game.press(keys) }
+  expect game.app.slab.growth.grains.size == 16 and not game.session.has_quit()
+  game.press("n4")
+  expect game.app.slab.growth.grains.is_empty() and game.app.dialog is none
+  game.press("qy")
+  expect game.session.has_quit()
+}
+
+// The smallest slab has the most edges, and an odd size leaves some blocks partly outside it.
+test "any keys keep the cursor on the slab, on a screen of any size" (
+  choices: List<u8>,
+  columns: u8,
+  rows: u8,
+) {
+  extent = Extent { width: 17, height: 18 }
+  session = ui.Session.new((columns % 100, rows % 30))
+  var game = Game { app: App.new(:ferns, extent, 1), session }
+  game.press("")
+  for choice in choices.first_items(40) {
+    events = game.session.active_events()
+    game.session.send_event(events[choice % events.size])
+    game.wait(1)
+    if game.session.has_quit() { return }
+    expect extent.has(game.app.cursor.corner().in_layer(game.app.layer))
+  }
+}

@@ -1,0 +1,59 @@
+// The boxes that open over the slab.
+import extra/term_ui as ui
+import extra/tui { Run, Style }
+import ./app { App }
+import ./keys { is_digit_typed, is_typed }
+import ./scenes { Scene }
+
+const key_list: [(Str, Str)] = [
+  ("arrows, hjkl", "move the cursor, or with Shift, stride"),
+  ("1 to 6", "choose a mineral; growth accepts its own family"),
+  ("c", "scratch a crack of it as you move; Esc lifts the pen"),
+  ("p", "plant a speck of it in this layer"),
+  ("f, F", "feed it to the nearest crack, or to every crack"),
+  ("x", "seal the stone as you move"),
+  ("e", "mend cracks and seals as you move"),
+  ("o", "drill a pore between layers"),
+  ("a", "make c, x, e and o cut all layers, or only this one"),
+  ("[ ]", "look at a shallower or deeper layer"),
+  ("Tab, + -", "choose a dial, and turn it"),
+  ("Space", "pause"),
+  ("w", "show or hide the wandering particles and the pores (°)"),
+  ("Enter", "split the slab; then s saves the picture"),
+  ("n", "start a new slab"),
+  ("q", "quit"),
+]
+
+pub fn show(edit app: App) {
+  dialog = app.dialog else return
+  match dialog {
+    :help => ui.dialog("help", "Keys", width: :fixed(74), () => {
+      for (key, meaning) in key_list { key_row(key.pad_end(13), meaning) }
+      if is_typed('?') { app.dialog = none }
+      closer(edit app, "close")
+    })
+    :new_slab => ui.dialog("new", "Throw this slab away for a new one?", () => {
+      for index, scene in Scene.all {
+        key_row("{index + 1}", scene.title)
+        if is_digit_typed(index + 1) { app.restart(scene) }
+      }
+
+      closer(edit app, "keep this one")
+    })
+    :quit => ui.dialog("quit", "Quit? Only saved pictures are kept.", () => {
+      key_row("y", "quit")
+      if is_typed('y') { ui.quit() }
+      closer(edit app, "stay")
+    })
+  }
+}
+
+fn closer(edit app: App, meaning: Str) {
+  ui.label("")
+  key_row("Esc", meaning)
+  if ui.is_pressed(:escape) { app.dialog = none }
+}
+
+fn key_row(key: Str, meaning: Str) {
+  ui.styled_text([Run { text: key, style: Style { bold: true } }, Run { text: " {meaning}" }])
+}
