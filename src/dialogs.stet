@@ -18,7 +18,7 @@ const key_list: [(Str, Str)] = [
   ("[ ]", "look at a shallower or deeper layer"),
   ("Tab, + -", "choose a dial, and turn it"),
   ("Space", "pause"),
-  ("w", "show or hide the wandering particles and the pores (°)"),
+  ("w", "show or hide particles, pores (°) and other layers"),
   ("Enter", "split the slab; then s saves the picture"),
   ("n", "start a new slab"),
   ("q", "quit"),

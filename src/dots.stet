@@ -64,28 +64,35 @@ pub fn terminal_color(color: Color) -> tui.Color {
   :rgb(red, green, blue)
 }
 
-// Draws one layer as it grows, with the others showing faintly through it. `shows_seepage` adds its
-// particles and pores.
-pub fn draw_layer(edit frame: Frame, slab: Slab, layer: Layer, focus: Block, shows_seepage: Bool) {
+// Draws one layer as it grows, and the cursor. `shows_seepage` adds its particles and pores, and
+// lets the other layers show faintly through it.
+pub fn draw_layer(edit frame: Frame, slab: Slab, layer: Layer, cursor: Block, shows_seepage: Bool) {
   particles = if shows_seepage { particle_marks(slab, layer) } else { Map<Block, Mark>() }
   others = all_layers.filter(other => other != layer).sorted_by(other => (other - layer).abs())
-  draw_blocks(edit frame, slab.extent(), focus, block => {
+  draw_blocks(edit frame, slab.extent(), cursor, block => {
     spots = block.spots(layer)
-    stone = stone_behind(block)
-    if solid_glyph(slab, spots, stone) is some(glyph) { return glyph }
+
+    // The terminal's own cursor is often white, and hard to see on pale stone.
+    stone = if block == cursor { palette.cursor } else { stone_behind(block) }
+    if solid_glyph(slab, spots, stone) is some(glyph) {
+      return if block == cursor { Glyph { ..glyph, background: stone } } else { glyph }
+    }
+
+    if not shows_seepage { return blank(stone) }
     if particles.get(block) is some(mark) { return mark.on(stone, 0.4) }
     for other in others {
       if growth_mark(slab, block.spots(other)) is some(mark) { return mark.on(stone, 0.15) }
     }
 
-    has_pore = shows_seepage
-      and spots.any(at => slab.pores.get(at) == true or slab.pores.get(at.moved(0, 0, -1)) == true)
-    Glyph {
-      char: if has_pore { '°' } else { ' ' },
-      color: stone.mix(palette.crack, 0.4),
-      background: stone,
-    }
+    if not spots.any(at => has_pore(slab, at)) { return blank(stone) }
+    Glyph { char: '°', color: stone.mix(palette.crack, 0.4), background: stone }
   })
+}
+
+fn blank(stone: Color) -> Glyph { Glyph { char: ' ', color: stone, background: stone } }
+
+fn has_pore(slab: Slab, at: Spot) -> Bool {
+  slab.pores.get(at) == true or slab.pores.get(at.moved(0, 0, -1)) == true
 }
 
 // Draws a face of the split slab, with no cursor, particles or pores.
@@ -105,7 +112,7 @@ pub fn draw_face(edit frame: Frame, slab: Slab, face: Face, focus: Block) {
       if growth_mark(slab, spots) is some(mark) { return mark.on(stone, showing.strength) }
     }
 
-    Glyph { char: ' ', color: stone, background: stone }
+    blank(stone)
   })
 
   frame.cursor = none

@@ -29,3 +29,9 @@ test "a slab that's too large for the screen scrolls to the cursor" {
   draw_layer(edit frame, slab, 0, last_block(slab.extent()), false)
   expect frame.cursor == (7, 3) and frame.text().lines()[3] == "       ⢀"
 }
+
+test "another layer's growth shows through, unless the view is plain" {
+  var slab = Slab.new(extent)
+  expect slab.plant(Spot { x: 2, y: 0, layer: 3 }, :rust)
+  expect drawn(slab, true)[0] == " ⠁" and drawn(slab, false)[0] == ""
+}

@@ -5,6 +5,7 @@ import ./mineral { Mineral }
 // Red, green and blue, in sRGB from 0 to 255.
 pub type Color = Vec3
 
+pub const cursor = vec3(40, 190, 235)
 pub const seal = vec3(128, 134, 142)
 pub const crack = vec3(122, 100, 76)
 
