@@ -212,3 +212,11 @@ test "any keys keep the cursor on the slab, on a screen of any size" (
     expect extent.has(game.app.cursor.corner().in_layer(game.app.layer))
   }
 }
+
+test "the same seed grows the same slab" {
+  var first = Game.new(:rosette), second = Game.new(:rosette)
+  first.wait(60)
+  second.wait(60)
+  expect first.reading("+ stuck") > 0
+    and first.app.slab.growth.grains == second.app.slab.growth.grains
+}
