@@ -1,5 +1,4 @@
 // Draws a slab on the terminal in Braille, with one dot for each cell.
-import arrays
 import extra/tui { Frame, Style }
 import ./face { Face }
 import ./grid { Extent, Layer, Spot, all_layers }
@@ -17,7 +16,9 @@ pub fn Block.corner(self) -> Point { Point { x: @column * block_width, y: @row *
 
 pub fn Block.spots(self, layer: Int) -> [Spot; 8] {
   corner = @corner().in_layer(layer)
-  arrays.map(dot_offsets, ((x, y)) => corner.moved(x, y))
+  var spots = [corner; 8]
+  for dot, (x, y) in dot_offsets { spots[dot] = corner.moved(x, y) }
+  spots
 }
 
 pub fn block_of(at: Spot) -> Block {
@@ -102,11 +103,10 @@ pub fn draw_face(edit frame: Frame, slab: Slab, face: Face, focus: Block) {
   draw_blocks(edit frame, slab.extent(), focus, block => {
     stone = stone_behind(block)
     for (layer, showing) in layers {
-      spots = arrays.map(block.spots(layer), at => if face.is_mirrored() {
-        Spot { ..at, x: last_x - at.x }
-      } else {
-        at
-      })
+      var spots = block.spots(layer)
+      if face.is_mirrored() {
+        for edit at in spots { at.x = last_x - at.x }
+      }
 
       if showing is :bare and solid_glyph(slab, spots, stone) is some(glyph) { return glyph }
       if growth_mark(slab, spots) is some(mark) { return mark.on(stone, showing.strength) }
