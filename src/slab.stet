@@ -46,6 +46,14 @@ pub type Slab {
     every particle in @particles { (old @particles).has(particle) }
   }
 
+  // A particle leaves only by sticking, stepping off the edge, being sealed over or draining away.
+  claim every method except [stick, step, carve, wash_out] {
+    (old @particles).is_prefix_of(@particles)
+  }
+
+  // Only `release` adds to the count of those released.
+  claim every method except [release] { @released == old @released }
+
   // A deposit is made only by `stick`.
   claim every method except [stick] { @growth.deposit_count == old @growth.deposit_count }
 
@@ -102,6 +110,12 @@ pub fn Slab.is_crack(self, at: Spot) -> Bool { @ground(at) is some(:crack(_) | :
 // particles in it.
 pub fn Slab.carve(edit self, at: Spot, ground: Ground) {
   claim if (old self).ground(at) is not none { @ground(at) == ground }
+  claim @particles
+    == if ground is :sealed and (old self).ground(at) is not none {
+      (old @particles).filter(particle => particle.at != at)
+    } else {
+      old @particles
+    }
 
   if @ground(at) is none { return }
   if ground is :sealed {
@@ -143,7 +157,7 @@ pub fn Slab.release(edit self, at: Spot) {
 // The last particle takes this one's place in the list.
 pub fn Slab.wash_out(edit self, index: Size) {
   require index < @particles.size
-  claim @washed_out == old @washed_out + 1 and @particles.size == old @particles.size - 1
+  claim @washed_out == old @washed_out + 1 and @particles == (old @particles).swap_removed(index)
 
   _ = @particles.swap_remove(index)
   @washed_out += 1
@@ -166,12 +180,11 @@ pub fn Slab.step(edit self, index: Size, step: Step) -> Outcome {
     == (touch(old self, from.at, to)
       and (old self).ground(to) is some(ground)
       and ground != :sealed)
+  claim (result is :left_slab) == (step.layers == 0 and not @extent().has(to))
   claim match result {
     :moved => @particles == (old @particles).with_item_at(index, Particle { ..from, at: to })
     :blocked => @particles == old @particles
-    :left_slab => not @extent().has(to)
-      and @particles.size == old @particles.size - 1
-      and every particle in @particles { (old @particles).has(particle) }
+    :left_slab => @particles == (old @particles).swap_removed(index)
   }
 
   // Whatever the step, a particle can't jump over a cell or slip through a corner.
@@ -222,7 +235,8 @@ pub fn Slab.stick(edit self, index: Size, neighbor: Spot) -> Bool {
   claim result
     == ((old self).ground(particle.at) == :stone
       and (old self).host(particle, neighbor) is not none)
-  claim @washed_out == old @washed_out and @particles.size == old @particles.size - Int(result)
+  claim @washed_out == old @washed_out
+  claim @particles == if result { (old @particles).swap_removed(index) } else { old @particles }
   claim @growth.grains.size == old @growth.grains.size + Int(result)
   claim if result {
     grain = @growth.grains[old @growth.grains.size]

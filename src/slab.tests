@@ -68,6 +68,39 @@ test "a particle washes out at the edge, and when it's sealed over" {
   expect slab.particles.is_empty() and slab.washed_out == 1
 }
 
+// Three particles of different minerals, in plain stone down the slab's left edge.
+fn with_three_particles() -> Slab {
+  var slab = Slab.new(extent)
+  for y, mineral in [Mineral.rust, :azurite, :erythrite] {
+    at = Spot { x: 0, y, layer: 1 }
+    slab.carve(at, :crack(mineral))
+    slab.release(at)
+    slab.carve(at, :stone)
+  }
+
+  slab
+}
+
+type Exit = stuck | drained | off_the_edge | sealed_over
+
+test "when a particle leaves, the others stay as they were" {
+  var slab = with_three_particles()
+  index = each(0..3)
+  leaver = slab.particles[index]
+  others = slab.particles.filter(particle => particle != leaver)
+  match each(Exit.all) {
+    :stuck => {
+      speck = leaver.at.moved(1, 0)
+      expect slab.plant(speck, leaver.mineral) and slab.stick(index, speck)
+    }
+    :drained => slab.wash_out(index)
+    :off_the_edge => expect slab.step(index, :left) is :left_slab
+    :sealed_over => slab.carve(leaver.at, :sealed)
+  }
+
+  expect slab.particles.sorted_by(particle => particle.at.y) == others
+}
+
 test "a particle sticks only beside growth that accepts it" {
   var slab = with_particle()
   expect slab.plant(middle.moved(2, 0), :rust) and not slab.stick(0, middle.moved(2, 0))
