@@ -1,7 +1,7 @@
 // The slab, and the laws that hold in it. Other modules decide what to try, by chance or by a key,
 // and the methods here refuse whatever would break a law.
 import ./grid { Extent, Grid, Spot, are_beside }
-import ./growth { Growth }
+import ./growth { Grain, Growth }
 import ./mineral { Mineral }
 
 pub type Ground = stone | crack(Mineral) | dry_crack | sealed
@@ -68,10 +68,35 @@ pub type Slab {
   }
 
   // Nothing removes or changes a grain.
-  claim every method {
-    old @growth.grains.size <= @growth.grains.size
-      and every id, grain in old @growth.grains { @growth.grains[id] == grain }
+  claim every method { keeps_growth(old self, self) }
+
+  // Only `carve` makes or removes a seal, and only `drill` makes a pore.
+  claim every method except [carve] { has_same_seals(old self, self) }
+  claim every method except [drill] { @pores == old @pores }
+
+  // Only these change a cell, and each of them says which.
+  claim every method except [carve, plant, stick] {
+    @cells == old @cells and @growth == old @growth
   }
+
+pub spec fn keeps_growth(before: Slab, after: Slab) -> Bool {
+  after.extent() == before.extent()
+    and before.growth.grains.size <= after.growth.grains.size
+    and every id, grain in before.growth.grains { after.growth.grains[id] == grain }
+}
+
+pub spec fn has_same_seals(before: Slab, after: Slab) -> Bool {
+  every at: Spot { is_sealed(after, at) == is_sealed(before, at) }
+}
+
+pub spec fn is_sealed(slab: Slab, at: Spot) -> Bool { slab.cells.get(at) == :bare(:sealed) }
+
+// One cell has become `cell`, and all the others are as they were.
+pub spec fn sets_one_cell(before: Slab, after: Slab, at: Spot, cell: Cell) -> Bool {
+  every other: Spot {
+    after.cells.get(other) == if other == at { some(cell) } else { before.cells.get(other) }
+  }
+}
 
 pub spec fn is_permeable(cells: Grid<Cell>, at: Spot) -> Bool {
   cells.get(at) is some(cell) and cell != :bare(:sealed)
@@ -90,6 +115,13 @@ pub spec fn touch(slab: Slab, a: Spot, b: Spot) -> Bool {
 }
 
 pub fn Slab.new(extent: Extent) -> Slab {
+  claim result.extent() == extent and result.released == 0 and result.particles.is_empty()
+  claim every at: Spot {
+    if extent.has(at) {
+      result.ground(at) == :stone and result.pores.get(at) == false
+    }
+  }
+
   Slab {
     cells: Grid.filled(extent, Cell.bare(:stone)),
     pores: Grid.filled(extent, false),
@@ -101,6 +133,8 @@ pub fn Slab.extent(self) -> Extent { @cells.extent }
 
 // Returns none outside the slab, and where something has grown.
 pub fn Slab.ground(self, at: Spot) -> Ground? {
+  claim every ground: Ground { (result == ground) == (@cells.get(at) == :bare(ground)) }
+
   if @cells.get(at) is some(:bare(ground)) { ground } else { none }
 }
 
@@ -109,7 +143,13 @@ pub fn Slab.is_crack(self, at: Spot) -> Bool { @ground(at) is some(:crack(_) | :
 // Cracks, seals or mends one cell, unless something has grown there. Sealing a cell washes out the
 // particles in it.
 pub fn Slab.carve(edit self, at: Spot, ground: Ground) {
-  claim if (old self).ground(at) is not none { @ground(at) == ground }
+  claim if (old self).ground(at) is none {
+    @cells == old @cells
+  } else {
+    sets_one_cell(old self, self, at, :bare(ground))
+  }
+
+  claim @growth == old @growth
   claim @particles
     == if ground is :sealed and (old self).ground(at) is not none {
       (old @particles).filter(particle => particle.at != at)
@@ -129,6 +169,15 @@ pub fn Slab.carve(edit self, at: Spot, ground: Ground) {
 
 // Returns false, and plants nothing, unless the spot is plain stone.
 pub fn Slab.plant(edit self, at: Spot, mineral: Mineral) -> Bool {
+  spec id = old @growth.grains.size
+  claim result == ((old self).ground(at) == :stone)
+  claim if result {
+    sets_one_cell(old self, self, at, :grown(id))
+      and @growth.grains == old @growth.grains + [Grain { at, mineral, parent: none, speck: id }]
+  } else {
+    self == old self
+  }
+
   if @ground(at) != :stone { return false }
   @cells.set(at, :grown(@growth.grains.size))
   @growth.add_speck(at, mineral)
@@ -137,6 +186,12 @@ pub fn Slab.plant(edit self, at: Spot, mineral: Mineral) -> Bool {
 
 // Joins this spot to the one below it, if both are in the slab.
 pub fn Slab.drill(edit self, at: Spot) {
+  claim every other: Spot {
+    (@pores.get(other) == true)
+      == ((old @pores).get(other) == true
+        or (other == at and @extent().has(at) and at.layer < grid.layer_count - 1))
+  }
+
   if @extent().has(at) and @extent().has(at.moved(0, 0, 1)) { @pores.set(at, true) }
 }
 
@@ -243,6 +298,9 @@ pub fn Slab.stick(edit self, index: Size, neighbor: Spot) -> Bool {
     grain.at == particle.at
       and grain.mineral == particle.mineral
       and grain.parent == (old self).host(particle, neighbor)
+      and sets_one_cell(old self, self, particle.at, :grown(old @growth.grains.size))
+  } else {
+    self == old self
   }
 
   wanderer = @particles[index]
