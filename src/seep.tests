@@ -1,5 +1,4 @@
 import ./grid { Extent, layer_count }
-import ./mineral { Mineral }
 
 const side = 48
 const speck = Spot { x: 24, y: 40, layer: 1 }
@@ -90,6 +89,36 @@ test "growth chokes the cracks that it nears, and then the slab drains" {
   slab = grown(garden(), Dials { flow: 3, current: 9 }, 3000)
   expect open_cracks(slab).is_empty()
   expect grown(slab, Dials { flow: 3, current: 9 }, 1000).particles.is_empty()
+}
+
+test "a deposit chokes only its own family's cracks, within 6 cells in its layer" {
+  (x, y, layers, mineral, is_choked) = each(
+    (6, -6, 0, Mineral.ochre, true),
+    (-6, 6, 0, Mineral.rust, true),
+    (7, 0, 0, Mineral.rust, false),
+    (0, -7, 0, Mineral.rust, false),
+    (0, 2, 1, Mineral.rust, false),
+    (0, 2, 0, Mineral.azurite, false),
+  )
+
+  var slab = garden()
+  crack = speck.moved(x, y, layers)
+  slab.carve(crack, :crack(mineral))
+  choke_cracks(edit slab, Particle { at: speck, mineral: :rust })
+  expect slab.ground(crack) == if is_choked { Ground.dry_crack } else { :crack(mineral) }
+}
+
+test "growth chokes a crack behind a seal, and leaves the seal whole" {
+  var slab = garden()
+  wall = slab.extent().spots_where(at => at.y == 2 and at.layer == 1)
+  for at in wall {
+    slab.carve(at, :sealed)
+    slab.carve(at.moved(0, -1), :crack(:ochre))
+  }
+
+  slab = grown(slab, Dials { flow: 3, current: 9 }, 3000)
+  expect wall.any(at => slab.ground(at.moved(0, -1)) == :dry_crack)
+  expect wall.all(at => slab.ground(at) == :sealed)
 }
 
 test "with no flow, nothing is released" {
