@@ -3,7 +3,7 @@ import random { Rng }
 import ./dials { Dials }
 import ./grid { Spot, neighbors }
 import ./mineral { Mineral }
-import ./slab { Ground, Particle, Slab, Step, has_same_seals, keeps_growth }
+import ./slab { Ground, Particle, Slab, Step, has_same_seals, is_permeable, keeps_growth }
 
 // Growth chokes any crack that feeds it from this near. Otherwise the first branch to arrive would
 // bury the whole crack in a featureless crust.
@@ -45,6 +45,36 @@ spec fn chokes(deposit: Spot, deposited: Mineral, crack: Spot, carried: Mineral)
     and -6 <= deposit.y - crack.y <= 6
 }
 
+// A room is any set of cells, in any layers. It's shut if it has no particle and no open crack,
+// and each way in has a seal or lacks a pore.
+spec fn is_shut(slab: Slab, room: Set<Spot>) -> Bool {
+  (every particle in slab.particles { not room.has(particle.at) })
+    and (every at in room { slab.ground(at) is not some(:crack(_)) })
+    and every inside in room {
+      every outside: Spot {
+        if not room.has(outside) and share_a_side(inside, outside) {
+          not is_permeable(slab.cells, inside)
+            or not is_permeable(slab.cells, outside)
+            or (inside.layer < outside.layer and slab.pores.get(inside) == false)
+            or (outside.layer < inside.layer and slab.pores.get(outside) == false)
+        }
+      }
+    }
+}
+
+spec fn share_a_side(a: Spot, b: Spot) -> Bool {
+  (a.x - b.x).abs() + (a.y - b.y).abs() + (a.layer - b.layer).abs() == 1
+}
+
+// No particle has got into a room that was shut, and nothing has grown there.
+spec fn has_kept_out(before: Slab, after: Slab) -> Bool {
+  every room: Set<Spot> {
+    if is_shut(before, room) {
+      is_shut(after, room) and every at in room { after.cells.get(at) == before.cells.get(at) }
+    }
+  }
+}
+
 // Lets particles in, and has each one take `steps` steps.
 pub fn advance(edit slab: Slab, dials: Dials, edit rng: Rng, steps: Int) {
   claim has_aged(old slab, slab)
@@ -52,6 +82,9 @@ pub fn advance(edit slab: Slab, dials: Dials, edit rng: Rng, steps: Int) {
   // Time never opens a seal or a pore, and never damages growth.
   claim has_same_seals(old slab, slab) and slab.pores == old slab.pores
   claim keeps_growth(old slab, slab)
+
+  // A wall of any shape holds, for any length of time.
+  claim has_kept_out(old slab, slab)
 
   cracks = open_cracks(slab)
 
@@ -65,18 +98,18 @@ pub fn advance(edit slab: Slab, dials: Dials, edit rng: Rng, steps: Int) {
   mean_life = if cracks.is_empty() { area / 20 } else { area }
 
   for _ in 0..steps {
-    invariant has_aged(old slab, slab)
+    invariant has_aged(old slab, slab) and has_kept_out(old slab, slab)
 
     room = dials.population() - slab.particles.size
     for _ in 0..min(room, dials.population() / filling_steps) {
-      invariant has_aged(old slab, slab)
+      invariant has_aged(old slab, slab) and has_kept_out(old slab, slab)
 
       if cracks.get(rng.below(max(cracks.size, full_length))) is some(at) { slab.release(at) }
     }
 
     // Going backward, a particle that leaves is replaced by one that has had its turn.
     for index in reverse 0..slab.particles.size {
-      invariant has_aged(old slab, slab)
+      invariant has_aged(old slab, slab) and has_kept_out(old slab, slab)
 
       if rng.below(mean_life) == 0 {
         slab.wash_out(index)
@@ -92,7 +125,7 @@ pub fn open_cracks(slab: Slab) -> List<Spot> {
 }
 
 fn take_turn(edit slab: Slab, index: Size, dials: Dials, edit rng: Rng) {
-  claim has_aged(old slab, slab)
+  claim has_aged(old slab, slab) and has_kept_out(old slab, slab)
 
   step = choose_step(slab, slab.particles[index].at, dials, edit rng)
   if slab.step(index, step) is not :left_slab { try_sticking(edit slab, index, dials, edit rng) }
@@ -108,7 +141,7 @@ fn choose_step(slab: Slab, at: Spot, dials: Dials, edit rng: Rng) -> Step {
 }
 
 fn try_sticking(edit slab: Slab, index: Size, dials: Dials, edit rng: Rng) {
-  claim has_aged(old slab, slab)
+  claim has_aged(old slab, slab) and has_kept_out(old slab, slab)
 
   particle = slab.particles[index]
   var hosts = 0, chosen = particle.at
