@@ -3,11 +3,11 @@ import random { Rng }
 import ./dials { Dial, Dials, Heading }
 import ./dots { Block }
 import ./face { Face, Seam }
-import ./grid { Extent, Layer, all_layers }
+import ./grid { Extent, Layer, Spot, all_layers }
 import ./mineral { Mineral }
 import ./scenes { Scene }
 import ./seep
-import ./slab { Ground, Slab }
+import ./slab { Ground, Slab, has_same_seals, keeps_growth }
 import ./tools { Point }
 
 // A pen that's down works on each block that the cursor passes.
@@ -38,6 +38,16 @@ pub type App {
   scratch_tip: Point? = none,
   rng: Rng,
 }
+  // Nothing that the player does damages what has grown, short of throwing the slab away.
+  claim every method except [restart] { keeps_growth(old @slab, @slab) }
+
+  // Only the drill changes pores.
+  claim every method except [restart, drill] { @slab.pores == old @slab.pores }
+
+  // Only the sealing and mending pens change seals.
+  claim every method except [restart, toggle_pen, move_cursor, use_pen, fill_block] {
+    has_same_seals(old @slab, @slab)
+  }
 
 pub fn App.new(scene: Scene, extent: Extent, seed: u64) -> App {
   var rng = random.new(seed)
@@ -84,6 +94,10 @@ pub fn App.turn_dial(edit self, by: Int) {
 
 // Moves the cursor this many blocks in one direction, or as far as the slab's edge.
 pub fn App.move_cursor(edit self, heading: Heading, blocks: Int) {
+  claim @pen == old @pen
+  claim if @pen is none { @slab == old @slab }
+  claim if @pen == :scratch { has_same_seals(old @slab, @slab) }
+
   last = dots.last_block(@slab.extent())
   for _ in 0..blocks {
     next = Block { column: @cursor.column + heading.step.x, row: @cursor.row + heading.step.y }
@@ -95,6 +109,9 @@ pub fn App.move_cursor(edit self, heading: Heading, blocks: Int) {
 
 // Puts this pen down, or lifts it if it's down already.
 pub fn App.toggle_pen(edit self, pen: Pen) {
+  claim if old @pen == pen { @pen is none and @slab == old @slab } else { @pen == pen }
+  claim if pen is :scratch { has_same_seals(old @slab, @slab) }
+
   was_down = @pen == pen
   @lift_pen()
   if was_down { return }
@@ -122,9 +139,19 @@ fn App.scratch(edit self) {
 }
 
 fn App.fill_block(edit self, ground: Ground) {
+  claim every at: Spot {
+    if not @is_under_pen(at) { @slab.cells.get(at) == (old @slab).cells.get(at) }
+  }
+
   for layer in @cut_layers() {
     for at in @cursor.spots(layer) { @slab.carve(at, ground) }
   }
+}
+
+spec fn App.is_under_pen(self, at: Spot) -> Bool {
+  0 <= at.x - @cursor.column * dots.block_width < dots.block_width
+    and 0 <= at.y - @cursor.row * dots.block_height < dots.block_height
+    and (@cuts_all_layers or at.layer == @layer)
 }
 
 fn App.cut_layers(self) -> List<Layer> {

@@ -2,12 +2,39 @@
 import random { Rng }
 import ./grid { Layer, Spot, neighbors }
 import ./mineral { Mineral }
-import ./slab { Slab }
+import ./slab { Slab, has_same_seals }
 
 // A place on the slab's face, whatever the layer.
 pub data Point { x: Int, y: Int }
 
 pub fn Point.in_layer(self, layer: Int) -> Spot { Spot { x: @x, y: @y, layer } }
+
+// Some cells in these layers may now be cracks of `mineral`, and nothing else has changed.
+pub spec fn only_opens_cracks(
+  before: Slab,
+  after: Slab,
+  layers: [Layer],
+  mineral: Mineral,
+) -> Bool {
+  has_same_contents(before, after) and has_same_seals(before, after) and every at: Spot {
+    after.cells.get(at) == before.cells.get(at)
+      or (after.ground(at) == :crack(mineral) and any layer in layers { layer == at.layer })
+  }
+}
+
+// Some cracks may now be open and carry `mineral`, and nothing else has changed.
+pub spec fn only_feeds_cracks(before: Slab, after: Slab, mineral: Mineral) -> Bool {
+  has_same_contents(before, after) and every at: Spot {
+    after.cells.get(at) == before.cells.get(at)
+      or (before.is_crack(at) and after.ground(at) == :crack(mineral))
+  }
+}
+
+spec fn has_same_contents(before: Slab, after: Slab) -> Bool {
+  after.growth == before.growth
+    and after.pores == before.pores
+    and after.particles == before.particles
+}
 
 // Opens a jagged but unbroken crack from one point to another. It doesn't cut seals or growth.
 pub fn scratch(
@@ -18,10 +45,16 @@ pub fn scratch(
   mineral: Mineral,
   edit rng: Rng,
 ) {
+  claim only_opens_cracks(old slab, slab, layers, mineral)
+
   length = max((to.x - from.x).abs(), (to.y - from.y).abs())
   if length <= 1 {
     for layer in layers {
+      invariant only_opens_cracks(old slab, slab, layers, mineral)
+
       for at in [from.in_layer(layer), to.in_layer(layer)] {
+        invariant only_opens_cracks(old slab, slab, layers, mineral)
+
         if slab.ground(at) != :sealed { slab.carve(at, :crack(mineral)) }
       }
     }
@@ -42,13 +75,20 @@ pub fn scratch(
 // Makes the crack that's nearest to `near` carry this mineral, along with all that's joined to it,
 // and opens its choked parts again. Returns false if that layer has no crack.
 pub fn feed_nearest(edit slab: Slab, near: Spot, mineral: Mineral) -> Bool {
+  claim only_feeds_cracks(old slab, slab, mineral)
+
   candidates = all_cracks(slab).filter(at => at.layer == near.layer)
   start = candidates.min_by(at => (at.x - near.x).pow(2) + (at.y - near.y).pow(2)) else return false
 
   var seen = Set.of([start]), waiting: List<Spot> = [start]
   while waiting.pop() is some(at) {
+    invariant only_feeds_cracks(old slab, slab, mineral)
+    invariant every spot in waiting { (old slab).is_crack(spot) }
+
     slab.carve(at, :crack(mineral))
     for (x, y, layers) in neighbors {
+      invariant every spot in waiting { (old slab).is_crack(spot) }
+
       next = at.moved(x, y, layers)
       if slab.is_crack(next) and not seen.has(next) {
         seen.add(next)
@@ -62,9 +102,20 @@ pub fn feed_nearest(edit slab: Slab, near: Spot, mineral: Mineral) -> Bool {
 
 // Makes every crack carry this mineral, and opens the choked ones. Returns false if there are none.
 pub fn feed_all(edit slab: Slab, mineral: Mineral) -> Bool {
+  claim only_feeds_cracks(old slab, slab, mineral)
+
   cracks = all_cracks(slab)
-  for at in cracks { slab.carve(at, :crack(mineral)) }
+  for at in cracks {
+    invariant only_feeds_cracks(old slab, slab, mineral)
+
+    slab.carve(at, :crack(mineral))
+  }
+
   not cracks.is_empty()
 }
 
-fn all_cracks(slab: Slab) -> List<Spot> { slab.extent().spots_where(at => slab.is_crack(at)) }
+fn all_cracks(slab: Slab) -> List<Spot> {
+  claim every at in result { slab.is_crack(at) }
+
+  slab.extent().spots_where(at => slab.is_crack(at))
+}
