@@ -25,6 +25,8 @@ const key_list: [(Str, Str)] = [
 ]
 
 pub fn show(edit app: App) {
+  claim if old app.dialog != :new_slab { app.slab == old app.slab and App.restart never called }
+
   dialog = app.dialog else return
   match dialog {
     :help => ui.dialog("help", "Keys", width: :fixed(74), () => {

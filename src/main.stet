@@ -7,12 +7,17 @@ import screen_io { ScreenIo }
 import terminal
 import extra/term_ui as ui
 import ./app { App }
+import ./dialogs
 import ./grid { Extent, Side }
 import ./scenes { Scene }
 import ./view
 
 // No picture replaces a file, because the only way to write one is `save_new`.
 claim never uses files except [io.make_folders, io.save_new]
+
+// A slab is thrown away only from the dialog that asks about it.
+claim never uses App.restart except [dialogs.show]
+claim never uses App.new except [first_slab, App.restart]
 
 // Grows mineral ferns in a slab of limestone. Press ? in it to see the keys.
 data Options {

@@ -13,6 +13,7 @@ import ./mineral { Mineral }
 import ./panel
 import ./picture
 import ./png
+import ./slab { keeps_growth }
 
 const tick = 40ms
 const footer_rows = 2
@@ -32,6 +33,9 @@ fn side_to_fit(room: Int) -> Side { room.clamp(min_side, max_side) }
 
 // This runs again after every key or timer, so change the state only inside a handler.
 pub fn show(edit app: App) {
+  // No key or timer damages growth, except by starting a new slab.
+  claim keeps_growth(old app.slab, app.slab) or App.restart called
+
   if app.is_growing() and ui.every("seep", tick) { app.tick() }
   ui.intercept_keys(_ => {
     app.notice.clear()
