@@ -45,6 +45,7 @@ pub fn scratch(
   mineral: Mineral,
   edit rng: Rng,
 ) {
+  require slab.extent().has(from.in_layer(0)), slab.extent().has(to.in_layer(0))
   claim only_opens_cracks(old slab, slab, layers, mineral)
 
   length = max((to.x - from.x).abs(), (to.y - from.y).abs())
@@ -62,10 +63,12 @@ pub fn scratch(
     return
   }
 
+  // A crack that strayed off the slab would come back in pieces.
   wobble = min(length / 5, 2)
+  extent = slab.extent()
   middle = Point {
-    x: (from.x + to.x) / 2 + rng.between(-wobble, wobble),
-    y: (from.y + to.y) / 2 + rng.between(-wobble, wobble),
+    x: ((from.x + to.x) / 2 + rng.between(-wobble, wobble)).clamp(0, extent.width - 1),
+    y: ((from.y + to.y) / 2 + rng.between(-wobble, wobble)).clamp(0, extent.height - 1),
   }
 
   scratch(edit slab, from, middle, layers, mineral, edit rng)

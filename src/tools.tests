@@ -1,6 +1,6 @@
 import ./grid { Extent }
 
-type Coordinate = Int where 8 <= it < 56
+type Coordinate = Int where 0 <= it < 64
 
 fn blank() -> Slab { Slab.new(Extent { width: 64, height: 64 }) }
 
@@ -9,13 +9,22 @@ fn scratch_row(edit slab: Slab, y: Int) {
   scratch(edit slab, Point { x: 5, y }, Point { x: 58, y }, [0, 1], :rust, edit rng)
 }
 
-test "a scratch is one unbroken crack" (ends: [Coordinate; 4], seed: u8) {
+fn expect_unbroken_scratch(from: Point, to: Point, seed: u64) {
   var slab = blank(), rng = random.new(seed)
-  (from, to) = (Point { x: ends[0], y: ends[1] }, Point { x: ends[2], y: ends[3] })
   scratch(edit slab, from, to, [2], :rust, edit rng)
   expect feed_nearest(edit slab, from.in_layer(2), :ochre)
   expect slab.ground(to.in_layer(2)) == :crack(:ochre)
   expect all_cracks(slab).all(at => at.layer == 2 and slab.ground(at) == :crack(:ochre))
+}
+
+test "a scratch is one unbroken crack" (ends: [Coordinate; 4], seed: u8) {
+  expect_unbroken_scratch(Point { x: ends[0], y: ends[1] }, Point { x: ends[2], y: ends[3] }, seed)
+}
+
+test "a scratch along an edge of the slab is unbroken too" {
+  edge = each(0, 63)
+  expect_unbroken_scratch(Point { x: edge, y: 0 }, Point { x: edge, y: 63 }, 1)
+  expect_unbroken_scratch(Point { x: 0, y: edge }, Point { x: 63, y: edge }, 1)
 }
 
 test "a scratch doesn't cut a seal" {

@@ -116,6 +116,12 @@ test "f feeds one crack, and F feeds them all" {
   expect game.count(:crack(:rust)) == 0 and game.screen.contains("Azurite now seeps")
 }
 
+test "f feeds the whole of a crack that was scratched down the slab's edge" {
+  var game = Game.new(:blank)
+  game.press("HK".repeat(9) + "cJJJJJc5f")
+  expect game.count(:crack(:manganese)) == 0 and game.count(:crack(:azurite)) > 0
+}
+
 test "o drills through the slab" {
   var game = Game.new(:blank)
   game.press("o")
