@@ -13,3 +13,15 @@ test "turning a dial leaves the others alone" (dials: Dials, dial: Dial, by: i8)
   expect Dial.all.all(other => other == dial or after.notch(other) == dials.notch(other))
   expect dial is :heading or after.heading == dials.heading
 }
+
+test "each notch of the speed dial is faster than the last" {
+  extent = Extent { width: 200, height: 200 }
+  speed = each(0..max_notch)
+  expect Dials { speed }.steps_per_tick(extent) < Dials { speed: speed + 1 }.steps_per_tick(extent)
+}
+
+test "feathers stick best at a tip, and moss in a crevice" {
+  (feathers, moss) = (Dials { texture: 0 }, Dials { texture: max_notch })
+  expect feathers.sticking_chance(1) == 1.0 and feathers.sticking_chance(3) < 0.2
+  expect 0.0 < 10.0 * moss.sticking_chance(1) < moss.sticking_chance(3)
+}

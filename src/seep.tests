@@ -1,3 +1,4 @@
+import ./dials { Heading, Notch }
 import ./grid { Extent, layer_count }
 
 const side = 48
@@ -133,4 +134,103 @@ test "a short crack lets in less than a long one" {
   var short = garden()
   for x in 4..side { short.carve(Spot { x, y: 3, layer: 1 }, :stone) }
   expect 0 < 5 * grown(short, Dials {}, 100).released < grown(garden(), Dials {}, 100).released
+}
+
+// Puts particles of rust in plain stone, and leaves no crack.
+fn add_swarm(edit slab: Slab, at: Spot, count: Int) {
+  slab.carve(at, :crack(:rust))
+  for _ in 0..count { slab.release(at) }
+  slab.carve(at, :stone)
+}
+
+const center = Spot { x: 50, y: 50, layer: 1 }
+
+// A slab that's so wide that its swarm of 1,000 won't reach an edge.
+fn open_stone() -> Slab {
+  var slab = Slab.new(Extent { width: 100, height: 100 })
+  add_swarm(edit slab, center, 1000)
+  slab
+}
+
+// Returns how far a swarm has gone right and down after 40 steps, on average, in whole cells.
+fn drift(dials: Dials) -> (F64, F64) {
+  particles = grown(open_stone(), dials, 40).particles
+  right = F64(particles.sum(particle => particle.at.x - center.x)) / F64(particles.size)
+  down = F64(particles.sum(particle => particle.at.y - center.y)) / F64(particles.size)
+  (right.round(), down.round())
+}
+
+test "the current runs the way that the heading says" {
+  (heading, expected) = each(
+    (Heading.up, (0.0, -8.0)),
+    (Heading.right, (8.0, 0.0)),
+    (Heading.down, (0.0, 8.0)),
+    (Heading.left, (-8.0, 0.0)),
+  )
+
+  expect drift(Dials { current: 9, heading }) == expected
+}
+
+test "a weaker current carries particles less far, and with none they favor no way" {
+  expect drift(Dials { current: 3 }) == (0.0, 1.0)
+  expect drift(Dials { current: 0, heading: each(Heading.all) }) == (0.0, 0.0)
+}
+
+// A step changes a cell's color on a checkerboard, so a turn that's missed or repeated shows.
+test "each particle takes one step at a time, even while others leave" {
+  steps = each(1..=6)
+  var slab = Slab.new(Extent { width: 16, height: 16 })
+  add_swarm(edit slab, Spot { x: 1, y: 1, layer: 0 }, 500)
+  slab = grown(slab, Dials {}, steps)
+  expect slab.washed_out > 0 and not slab.particles.is_empty()
+  expect slab.particles.all(particle => (particle.at.x + particle.at.y) % 2 == steps % 2)
+}
+
+test "the drain is slow while a crack is open, and much faster once none is" {
+  var wet = open_stone()
+  wet.carve(Spot { x: 0, y: 0, layer: 3 }, :crack(:rust))
+  dials = Dials { flow: 0, current: 0 }
+  expect 3 <= grown(wet, dials, 100).washed_out <= 25
+  expect 140 <= grown(open_stone(), dials, 100).washed_out <= 220
+}
+
+test "long cracks keep as many particles wandering as the flow dial says" {
+  flow: Notch = each(1, 4)
+  var slab = Slab.new(Extent { width: 100, height: 100 })
+  for at in slab.extent().spots_where(at => at.y == 50 and 10 <= at.x < 90) {
+    slab.carve(at, :crack(:rust))
+  }
+
+  slab = grown(slab, Dials { flow, current: 0 }, 400)
+  expect 990 * flow <= slab.particles.size <= 1000 * flow
+}
+
+test "particles pass both ways through a pore, as freely as the dial says" {
+  layers = each(-1, 1)
+  (pores, least, most) = each((0, 0, 0), (3, 140, 220), (9, 490, 590))
+  var slab = open_stone()
+  slab.drill(center.moved(0, 0, min(layers, 0)))
+  slab = grown(slab, Dials { pores }, 1)
+  expect least <= slab.particles.count(particle => particle.at.layer == 1 + layers) <= most
+}
+
+// Returns whether any of a swarm sticks to a speck at this offset, without moving.
+fn sticks_toward(x: Int, y: Int, layers: Int, pores: Notch) -> Bool {
+  var slab = garden(), rng = random.new(1)
+  at = speck.moved(-x, -y, -layers)
+  for layer in 0..layer_count { slab.drill(Spot { ..at, layer }) }
+  add_swarm(edit slab, at, 30)
+  for index in reverse 0..30 {
+    try_sticking(edit slab, index, Dials { texture: 0, pores }, edit rng)
+  }
+
+  slab.growth.deposit_count == 1
+}
+
+test "a particle sticks to growth on any side, at a corner or through a pore" {
+  (x, y, layers) = (each(-1..=1), each(-1..=1), each(-1..=1))
+  is_in_plane = x != 0 or y != 0
+  if not is_in_plane and layers == 0 { return }
+  expect sticks_toward(x, y, layers, 9) == (is_in_plane != (layers != 0))
+  expect sticks_toward(x, y, layers, 0) == (layers == 0)
 }

@@ -101,6 +101,12 @@ test "when a particle leaves, the others stay as they were" {
   expect slab.particles.sorted_by(particle => particle.at.y) == others
 }
 
+test "nothing sticks in a crack, whether it's open or choked" {
+  var slab = with_particle()
+  slab.carve(middle, each(Ground.crack(:rust), Ground.dry_crack))
+  expect slab.plant(middle.moved(1, 0), :rust) and not slab.stick(0, middle.moved(1, 0))
+}
+
 test "a particle sticks only beside growth that accepts it" {
   var slab = with_particle()
   expect slab.plant(middle.moved(2, 0), :rust) and not slab.stick(0, middle.moved(2, 0))
