@@ -34,4 +34,6 @@ test "a face shows the layers on both sides of its seam, and the one behind it" 
   expect Face { seam: 0 }.layers() == [(1, :bare), (0, :imprint), (2, :buried)]
   expect Face { seam: 0 }.opposite().layers() == [(0, :bare), (1, :imprint)]
   expect Face { seam: 2 }.layers() == [(3, :bare), (2, :imprint)]
+  expect Face { seam: 2, half: :upper }.layers() == [(2, :bare), (3, :imprint), (1, :buried)]
+  expect Face { seam: 1, half: :upper }.opposite() == Face { seam: 1, half: :lower }
 }

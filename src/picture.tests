@@ -1,3 +1,5 @@
+import ./mineral { Mineral }
+
 // A long, thin slab has few pixels, which keeps these tests quick.
 const extent = Extent { width: 400, height: 16 }
 
@@ -37,4 +39,68 @@ test "cracks and seals show, and marks in the corners stay in the picture" {
   (image, plain) = (paint(slab, Face { seam: 0 }), paint(Slab.new(extent), Face { seam: 0 }))
   expect darkness(image, 0, 0) > darkness(plain, 0, 0)
   expect darkness(image, 399, 15) > darkness(plain, 399, 15)
+}
+
+// A straight fern in layer 1, which grows to the right from a speck at (100, 8).
+fn fern(minerals: [Mineral]) -> Slab {
+  var slab = Slab.new(extent)
+  expect slab.plant(Spot { x: 100, y: 8, layer: 1 }, minerals[0])
+  for index, mineral in minerals[1..] {
+    at = Spot { x: 101 + index, y: 8, layer: 1 }
+    slab.carve(at, :crack(mineral))
+    slab.release(at)
+    slab.carve(at, :stone)
+    expect slab.stick(0, at.moved(-1, 0))
+  }
+
+  slab
+}
+
+// Returns the pixels in one column of the picture, around the row that `fern` grows in.
+fn cross_section(image: Image, column: Int) -> List<Color> {
+  cell = pixels_per_cell(extent)
+  List.filled_by(5 * cell, row => {
+    at = 3 * ((6 * cell + row) * image.width + column)
+    vec3(F32(image.pixels[at]), F32(image.pixels[at + 1]), F32(image.pixels[at + 2]))
+  })
+}
+
+// Returns the mineral whose ink is on the fern at this cell, if there's one that matches closely.
+fn mineral_seen(image: Image, x: Int) -> Mineral? {
+  pixels = cross_section(image, x * pixels_per_cell(extent) + 2)
+  Mineral.all.first_where(
+    mineral => pixels.any(pixel => (pixel - palette.ink(mineral)).length() < 15)
+  )
+}
+
+test "each mineral is painted in its own ink" {
+  mineral = each(Mineral.all)
+  expect mineral_seen(paint(fern([mineral]), Face { seam: 0 }), 100) == mineral
+}
+
+test "a fern that was fed three minerals has three bands, which shade into each other" {
+  bands = [Mineral.manganese, :ochre, :rust].flat_map(mineral => List.filled(20, mineral))
+  image = paint(fern(bands), Face { seam: 0 })
+  expect mineral_seen(image, 115) == :manganese
+  expect mineral_seen(image, 120) is none
+  expect mineral_seen(image, 135) == :ochre
+  expect mineral_seen(image, 152) == :rust
+}
+
+test "a branch is one unbroken line, which is thicker where it carries more" {
+  image = paint(fern(List.filled(60, Mineral.manganese)), Face { seam: 0 })
+  cell = pixels_per_cell(extent)
+  widths = List.filled_by(60 * cell, column => {
+    cross_section(image, 100 * cell + column).count(pixel => pixel.y < 100)
+  })
+
+  expect widths[..59 * cell].all(width => width > 0)
+  expect widths[5 * cell..10 * cell].sum() > widths[55 * cell..].sum() + 5 * cell
+}
+
+test "a picture has only the cracks and seals of the layer that's laid bare" {
+  var slab = Slab.new(extent)
+  slab.carve(Spot { x: 20, y: 8, layer: 0 }, :sealed)
+  slab.carve(Spot { x: 40, y: 8, layer: 2 }, :crack(:rust))
+  expect paint(slab, Face { seam: 0 }) == paint(Slab.new(extent), Face { seam: 0 })
 }

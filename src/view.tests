@@ -1,5 +1,6 @@
 // A Session runs the view with no terminal.
 import system { FakeDisk }
+import ./face { Half }
 import ./scenes { Scene }
 import ./slab { Ground }
 
@@ -9,12 +10,8 @@ with Fs, Disk = FakeDisk.new()
 
 type Game { app: App, session: ui.Session, screen: Text = "" }
 
-fn Game.new(scene: Scene) -> Game {
-  var game = Game {
-    app: App.new(scene, extent_to_fit((80, 24)), 1),
-    session: ui.Session.new((80, 24)),
-  }
-
+fn Game.new(scene: Scene, extent: Extent = Extent { width: 110, height: 88 }) -> Game {
+  var game = Game { app: App.new(scene, extent, 1), session: ui.Session.new((80, 24)) }
   game.press("")
   game
 }
@@ -37,6 +34,12 @@ fn Game.wait(edit self, ticks: Int) {
 fn Game.reading(self, title: Str) -> Int {
   (_, some(rest)) = @screen.cut_text(title) else panic("{title} isn't on the screen")
   rest.lines()[0].trim().replace(",", "").to_int() else panic("{title} has no number")
+}
+
+test extent_to_fit {
+  (80, 24)   => Extent { width: 110, height: 88 }
+  (0, 0)     => Extent { width: 16, height: 16 }
+  (900, 300) => Extent { width: 1024, height: 1024 }
 }
 
 test "the slab grows by itself, and the counts on the screen add up" {
@@ -178,6 +181,30 @@ test "the other half is a mirror image" {
   expect game.screen.lines()[0] == " ".repeat(12) + "⠁"
   game.press("\t")
   expect game.screen.lines()[0] == " ".repeat(12 + 54) + "⠈"
+}
+
+// Splits a small slab whose layers each have one speck: the top one's is leftmost, and so on.
+fn split_specked_slab() -> Game {
+  var game = Game.new(:blank, Extent { width: 16, height: 16 })
+  game.press("HK[p]lp]lp]lp[[[\r")
+  game
+}
+
+test "s saves the face that's on the screen, at each seam and from either half" {
+  var game = split_specked_slab()
+  for seam in 0..3 {
+    for half in [Half.upper, :lower] {
+      expect game.screen.contains("The {half.name} half, split between layers {seam + 1} and")
+      game.press("s\t")
+      name = "pictures/fern-00{Fs.files.size}.png"
+      expect Fs.files[name] == png.encode(picture.paint(game.app.slab, Face { seam, half }))
+    }
+
+    game.press("]")
+  }
+
+  // If two faces looked alike, saving the wrong one wouldn't show.
+  expect Set.of(Fs.files.values()).size == 6
 }
 
 test "? lists every key on a small screen, and time stops behind it" {
