@@ -1,3 +1,6 @@
+import ./face { Half, Seam }
+import ./mineral { Mineral }
+
 const extent = Extent { width: 16, height: 16 }
 
 fn drawn(slab: Slab, shows_seepage: Bool) -> List<Text> {
@@ -7,7 +10,8 @@ fn drawn(slab: Slab, shows_seepage: Bool) -> List<Text> {
 }
 
 test "each cell has its own dot" {
-  (x, y, char) = each((0, 0, "⠁"), (0, 2, "⠄"), (1, 0, "⠈"), (0, 3, "⡀"), (1, 3, "⢀"))
+  (x, y) = (each(0..2), each(0..4))
+  char = [["⠁", "⠂", "⠄", "⡀"], ["⠈", "⠐", "⠠", "⢀"]][x][y]
   var slab = Slab.new(extent)
   expect slab.plant(Spot { x: 2 + x, y: 4 + y, layer: 0 }, :rust)
   expect drawn(slab, false)[1] == " {char}"
@@ -34,4 +38,58 @@ test "another layer's growth shows through, unless the view is plain" {
   var slab = Slab.new(extent)
   expect slab.plant(Spot { x: 2, y: 0, layer: 3 }, :rust)
   expect drawn(slab, true)[0] == " ⠁" and drawn(slab, false)[0] == ""
+}
+
+test "particles show only in their own layer, and a pore in the two that it joins" {
+  (layer, expected) = each((0, "   °"), (1, " ⠁ °"), (2, ""))
+  var slab = Slab.new(extent), frame = Frame.new((8, 4))
+  at = Spot { x: 2, y: 0, layer: 1 }
+  slab.carve(at, :crack(:rust))
+  slab.release(at)
+  slab.carve(at, :stone)
+  slab.drill(Spot { x: 6, y: 0, layer: 0 })
+  draw_layer(edit frame, slab, layer, Block { column: 0, row: 0 }, true)
+  expect frame.text().lines()[0] == expected
+}
+
+// Returns the color of the top row's first character that has this text.
+fn color_of(frame: Frame, text: Str) -> tui.Color {
+  rows = frame.runs()
+  run = rows[0].first_where(run => run.text.contains(text)) else panic("{text} isn't drawn")
+  run.style.color
+}
+
+test "a deposit is drawn in its own mineral's ink, and not its speck's" {
+  mineral = each(Mineral.rust, Mineral.ochre)
+  var slab = Slab.new(extent), frame = Frame.new((8, 4))
+  at = Spot { x: 2, y: 0, layer: 0 }
+  slab.carve(at, :crack(mineral))
+  slab.release(at)
+  slab.carve(at, :stone)
+  expect slab.plant(at.moved(-1, 0), :manganese) and slab.stick(0, at.moved(-1, 0))
+  draw_layer(edit frame, slab, 0, Block { column: 0, row: 0 }, false)
+  expect color_of(frame, "⠈") == terminal_color(palette.ink(:manganese))
+  expect color_of(frame, "⠁") == terminal_color(palette.ink(mineral))
+}
+
+test "a face shows its own layer in full ink, and no layer that's out of sight" {
+  (seam, half, row, clearest) = each(
+    (0, Half.lower, "⠁⠂⠄", "⠂"),
+    (1, Half.lower, " ⠂⠄⡀", "⠄"),
+    (2, Half.lower, "  ⠄⡀", "⡀"),
+    (0, Half.upper, "      ⠐⠈", "⠈"),
+    (1, Half.upper, "     ⠠⠐⠈", "⠐"),
+    (2, Half.upper, "    ⢀⠠⠐", "⠠"),
+  )
+
+  // Each layer's speck has a column and a dot of its own.
+  var slab = Slab.new(extent), frame = Frame.new((8, 4))
+  for layer in all_layers {
+    expect slab.plant(Spot { x: 2 * layer, y: layer, layer }, :rust)
+  }
+
+  face = Face { seam: Seam.of(seam) else panic("it's a seam"), half }
+  draw_face(edit frame, slab, face, Block { column: 0, row: 0 })
+  expect frame.text().lines()[0] == row
+  expect color_of(frame, clearest) == terminal_color(palette.ink(:rust))
 }

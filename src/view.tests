@@ -49,6 +49,10 @@ test "the slab grows by itself, and the counts on the screen add up" {
     (game.reading("= wandering"), game.reading("+ stuck"), game.reading("+ washed out"))
   expect wandering > 1000 and stuck > 0 and washed_out > 0
   expect game.reading("Released") == wandering + stuck + washed_out
+
+  slab = game.app.slab
+  grown = slab.extent().spots_where(at => slab.cells.get(at) is some(:grown(_)))
+  expect wandering == slab.particles.size and stuck == grown.size - 16  // There are 16 specks.
 }
 
 test "Space pauses and resumes" {
@@ -143,6 +147,36 @@ test "the status line traces growth to its speck" {
   expect game.screen.contains("from its speck of manganese in layer")
 }
 
+test "the status line gives the length of the way back, and the speck's own mineral and layer" {
+  var game = Game.new(:ferns, Extent { width: 64, height: 48 })
+  game.press("3F")
+  game.wait(400)
+  grains = game.app.slab.growth.grains
+  tip = grains.last_where(grain => grain.at.layer == 1) else panic("no growth")
+  block = dots.block_of(tip.at)
+  game.press("HK".repeat(9) + "l".repeat(block.column) + "j".repeat(block.row))
+
+  // It describes the first grain in the block, going by Braille's order.
+  var grain = block.spots(1).filter_map(at => grains.first_where(found => found.at == at))[0]
+  var distance = 0
+  while grain.parent is some(parent) { (grain, distance) = (grains[parent], distance + 1) }
+  expect distance > 1
+  expect game.screen.contains(
+    "Ochre, {distance} cells from its speck of manganese in layer {grain.at.layer + 1}."
+  )
+}
+
+test "w hides the particles, and shows them again" {
+  var game = Game.new(:ferns)
+  game.wait(10)
+  busy = game.screen
+  game.press("w")
+  expect game.screen.char_list().count(char => char != ' ')
+    < busy.char_list().count(char => char != ' ')
+  game.press("w")
+  expect game.screen == busy
+}
+
 test "Tab picks a dial, and + and - turn it as far as its stops" {
   var game = Game.new(:blank)
   game.press("+".repeat(12) + "\t" + "-".repeat(12) + "\t+++")
@@ -188,6 +222,18 @@ fn split_specked_slab() -> Game {
   var game = Game.new(:blank, Extent { width: 16, height: 16 })
   game.press("HK[p]lp]lp]lp[[[\r")
   game
+}
+
+test "the screen shows the face that its title names" {
+  (keys, title, row) = each(
+    ("", "upper half, split between layers 1 and 2", "      ⠈⠈"),
+    ("]", "upper half, split between layers 2 and 3", "     ⠈⠈⠈"),
+    ("]]\t", "lower half, split between layers 3 and 4", "  ⠁⠁"),
+  )
+
+  var game = split_specked_slab()
+  game.press(keys)
+  expect game.screen.contains(title) and game.screen.lines()[9] == " ".repeat(36) + row
 }
 
 test "s saves the face that's on the screen, at each seam and from either half" {
