@@ -49,6 +49,21 @@ test "feeding changes the nearest crack, in each layer that it cuts, and reopens
   expect all_cracks(slab).all(at => slab.ground(at) == :crack(:ochre))
 }
 
+test "the nearest crack is measured in a straight line" {
+  var slab = blank()
+  near = Spot { x: 30, y: 30, layer: 0 }
+  for (x, y) in [(0, -6), (-6, 0), (4, 4), (-5, 5)] { slab.carve(near.moved(x, y), :dry_crack) }
+  expect feed_nearest(edit slab, near, :rust)
+  expect slab.extent().spots_where(at => slab.ground(at) == :crack(:rust)) == [near.moved(4, 4)]
+}
+
+test "F reopens choked cracks, in every layer and corner" {
+  var slab = blank()
+  corners = [Spot { x: 0, y: 0, layer: 0 }, Spot { x: 63, y: 63, layer: 3 }]
+  for at in corners { slab.carve(at, :dry_crack) }
+  expect feed_all(edit slab, :rust) and corners.all(at => slab.ground(at) == :crack(:rust))
+}
+
 test "feeding says when there's no crack" {
   var slab = blank()
   expect not feed_all(edit slab, :rust)

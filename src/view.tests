@@ -107,6 +107,43 @@ test "a pen works until it's lifted, in all layers or in one" {
   expect game.count(:sealed) == 2 * 8 * 4 - 8
 }
 
+test "sealing covers a crack, and mending clears both but leaves pores" {
+  var game = Game.new(:blank)
+  blank = game.app.slab
+  game.press("o")
+  drilled = game.app.slab
+  game.press("cclcchxx")
+  expect game.count(:sealed) == 8 * 4 and game.count(:crack(:manganese)) == 4
+  game.press("el")
+  expect game.app.slab == drilled and drilled != blank
+}
+
+test "a scratch carries the chosen mineral, in all layers or in the one in view" {
+  (keys, layers) = each(("", "[0, 1, 2, 3]"), ("a", "[1]"), ("a]]", "[3]"), ("aa", "[0, 1, 2, 3]"))
+  var game = Game.new(:blank)
+  game.press("{keys}4cc")
+  slab = game.app.slab
+  cracks = slab.extent().spots_where(at => slab.ground(at) == :crack(:malachite))
+  expect "{cracks.map(at => at.layer)}" == layers
+  expect cracks.all(at => dots.block_of(at) == game.app.cursor)
+}
+
+test "a new scratch isn't joined to the last one" {
+  var game = Game.new(:blank)
+  game.press("ccLLcc")
+  expect game.count(:crack(:manganese)) == 2 * 4
+}
+
+test "p plants one speck of the chosen mineral in the layer in view, and it isn't counted as stuck" {
+  (number, layer) = (each(1..=6), each(0..4))
+  var game = Game.new(:blank)
+  game.press("[{"]".repeat(layer)}{number}p")
+  [speck] = game.app.slab.growth.grains else panic("there isn't one speck")
+  expect speck.at == game.app.cursor.corner().in_layer(layer)
+  expect game.screen.contains("{number} ▐█▌ {speck.mineral.title}")
+  expect game.reading("+ stuck") == 0 and game.reading("Released") == 0
+}
+
 test "a speck can't be planted in a seal, and the notice lasts until the next key" {
   var game = Game.new(:blank)
   game.press("xxp")
@@ -136,6 +173,25 @@ test "o drills through the slab" {
   for layer in 0..3 {
     expect game.app.slab.pores.get(corner.in_layer(layer)) == true
   }
+}
+
+test "cutting one layer, o joins it only to those next to it" {
+  (keys, drilled) = each(("[", "[0]"), ("", "[0, 1]"), ("]", "[1, 2]"), ("]]", "[2]"))
+  var game = Game.new(:blank)
+  before = game.app.slab.pores
+  game.press("a{keys}o")
+  added = before.extent.spots_where(at => game.app.slab.pores.get(at) != before.get(at))
+  expect "{added.map(at => at.layer)}" == drilled
+}
+
+test "f feeds a crack of the layer in view, and says if there's none" {
+  var game = Game.new(:blank)
+  game.press("F")
+  expect game.screen.contains("The slab has no crack")
+  game.press("acc]5f")
+  expect game.screen.contains("This layer has no crack") and game.count(:crack(:azurite)) == 0
+  game.press("[f")
+  expect game.count(:crack(:azurite)) == 1
 }
 
 test "the status line traces growth to its speck" {
@@ -261,6 +317,37 @@ test "? lists every key on a small screen, and time stops behind it" {
   expect not game.screen.contains("…") and game.app.slab.released == 0
   game.press(escape)
   expect game.app.dialog is none
+}
+
+test "neither time nor a tool touches the slab while it's split or a dialog is open" {
+  var game = Game.new(:ferns)
+  game.wait(3)
+  before = game.app.slab
+  game.press(each("\r", "?", "n", "q"))
+  game.press("clxlelp5fFo")
+  game.wait(3)
+  expect game.app.slab == before
+}
+
+test "particles go on wandering after the flow is turned off" {
+  var game = Game.new(:ferns)
+  game.wait(3)
+  game.press("\t\t\t--")
+  before = game.app.slab
+  game.wait(3)
+  expect game.app.slab.released == before.released and game.app.slab.particles != before.particles
+}
+
+test "a new slab has the old one's size and its scene's dials, whatever the terminal does" {
+  number = each(1..=4)
+  extent = Extent { width: 40, height: 20 }
+  var game = Game.new(:blank, extent)
+  game.session.resize((120, 50))
+  game.press("+")
+  expect game.app.slab.extent() == extent
+  game.press("n{number}")
+  expect game.app.slab.extent() == extent and game.app.dials == Scene.all[number - 1].dials()
+  expect game.app.slab.growth.grains.size == [16, 4, 12, 0][number - 1]
 }
 
 test "a slab isn't thrown away by one key" {
