@@ -59,6 +59,21 @@ fn split_and_press(keys: Str) {
   _ = main()
 }
 
+test "the options choose the scene, the sides and the seed" {
+  options = Options { scene: :moss, width: 40, height: 20, seed: 7 }
+  expect first_slab(options, (80, 24)).slab
+    == App.new(:moss, Extent { width: 40, height: 20 }, 7).slab
+  expect first_slab(Options { ..options, seed: 8 }, (80, 24)).slab
+    != first_slab(options, (80, 24)).slab
+}
+
+test "a side that isn't given fits the terminal" {
+  wide = Options { width: 400, height: none, seed: none }
+  tall = Options { width: none, height: 300, seed: none }
+  expect first_slab(wide, (80, 24)).slab.extent() == Extent { width: 400, height: 88 }
+  expect first_slab(tall, (80, 24)).slab.extent() == Extent { width: 110, height: 300 }
+}
+
 test "each picture gets a new name, and files that were there are left alone" {
   Fs.files["pictures/fern-002.png"] = copy "mine".bytes
   split_and_press("ss")

@@ -1,0 +1,45 @@
+import sim
+import system { FakeDisk }
+import tasks
+
+fn disk_with_my_picture() -> FakeDisk {
+  var disk = FakeDisk.new()
+  disk.files["pictures/fern-002.png"] = copy "mine".bytes
+  disk
+}
+
+with Fs, Disk = disk_with_my_picture()
+
+test "games that save at the same time each get a file of their own" {
+  pictures = ["first", "second", "third"]
+  simulate(only: [], () => {
+    names = tasks.map(pictures, picture => save(picture))
+    for index, name in names { expect Fs.files[name] == pictures[index] }
+    expect names.sorted() == [1, 3, 4].map(number => "pictures/fern-00{number}.png")
+  })
+
+  expect Fs.files["pictures/fern-002.png"] == "mine"
+}
+
+test "a power cut leaves a whole picture or none, and keeps one that was said to be saved" {
+  Fs.files["pictures/fern-001.png"] = copy "older".bytes
+  Disk.power_loss_after = each(0..10)
+  is_saved = (save("new") == "pictures/fern-003.png") catch _ { false }
+  Disk.restart(each(0..10))
+
+  expect Fs.files["pictures/fern-001.png"] == "older"
+    and Fs.files["pictures/fern-002.png"] == "mine"
+  if is_saved or Fs.files.has("pictures/fern-003.png") {
+    expect Fs.files["pictures/fern-003.png"] == "new"
+  }
+}
+
+test "a folder with a picture's name is passed over" {
+  Fs.files["pictures/fern-001.png/notes"] = copy "mine".bytes
+  expect save("new") == "pictures/fern-003.png"
+}
+
+test "the numbers go on past 999" {
+  for number in 1..=999 { Fs.files["pictures/fern-{number.zero_pad(3)}.png"] = [] }
+  expect save("new") == "pictures/fern-1000.png"
+}
