@@ -48,6 +48,10 @@ pub fn Dials.notch(self, dial: Dial) -> Notch? {
 
 // Turns a dial by some notches, as far as its stop.
 pub fn Dials.turn(edit self, dial: Dial, by: Int) {
+  claim if (old self).notch(dial) is some(notch) {
+    @notch(dial) is some(now) and now == min(max(notch + by, 0), 9)
+  }
+
   match dial {
     :texture => @texture = turned(@texture, by)
     :current => @current = turned(@current, by)

@@ -25,3 +25,8 @@ test "feathers stick best at a tip, and moss in a crevice" {
   expect feathers.sticking_chance(1) == 1.0 and feathers.sticking_chance(3) < 0.2
   expect 0.0 < 10.0 * moss.sticking_chance(1) < moss.sticking_chance(3)
 }
+
+test "each dial reads its own setting" {
+  dials = Dials { texture: 1, current: 2, flow: 3, pores: 4, speed: 5 }
+  expect Dial.all.filter_map(dial => dials.notch(dial)) == [1, 2, 3, 4, 5]
+}

@@ -93,3 +93,18 @@ test "a face shows its own layer in full ink, and no layer that's out of sight" 
   expect frame.text().lines()[0] == row
   expect color_of(frame, clearest) == terminal_color(palette.ink(:rust))
 }
+
+test "a crack and its particles have their mineral's color, and a choked crack still shows" {
+  mineral = each(Mineral.all)
+  var slab = Slab.new(extent), frame = Frame.new((8, 4))
+  slab.carve(Spot { x: 3, y: 0, layer: 0 }, :crack(mineral))
+  slab.release(Spot { x: 3, y: 0, layer: 0 })
+  expect slab.step(0, :right) is :moved
+  slab.carve(Spot { x: 6, y: 1, layer: 0 }, :dry_crack)
+  draw_layer(edit frame, slab, 0, Block { column: 0, row: 0 }, true)
+
+  (ink, stone) = (palette.ink(mineral), stone_behind(Block { column: 2, row: 0 }))
+  expect frame.text().lines()[0] == " ⠈⠁⠂"
+  expect color_of(frame, "⠈") == terminal_color(ink)
+  expect color_of(frame, "⠁") == terminal_color(stone.mix(ink, 0.4))
+}

@@ -104,3 +104,16 @@ test "a picture has only the cracks and seals of the layer that's laid bare" {
   slab.carve(Spot { x: 40, y: 8, layer: 2 }, :crack(:rust))
   expect paint(slab, Face { seam: 0 }) == paint(Slab.new(extent), Face { seam: 0 })
 }
+
+test "an open crack is painted like a choked one" {
+  var open = Slab.new(extent), choked = Slab.new(extent)
+  open.carve(Spot { x: 40, y: 8, layer: 1 }, :crack(:rust))
+  choked.carve(Spot { x: 40, y: 8, layer: 1 }, :dry_crack)
+  expect paint(open, Face { seam: 0 }) == paint(choked, Face { seam: 0 })
+}
+
+test "the layer that's laid bare is painted over the others" {
+  var slab = fern([:manganese])
+  expect slab.plant(Spot { x: 100, y: 8, layer: 0 }, :ochre)
+  expect mineral_seen(paint(slab, Face { seam: 0 }), 100) == :manganese
+}

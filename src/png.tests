@@ -18,6 +18,12 @@ test "a row is stored as differences, which wrap" {
   expect filter_rows(image) == [1, 10, 20, 30, 1, 0, 255]
 }
 
+test "each pixel is compared with the one to its left, and each row starts again" {
+  row: List<u8> = [1, 2, 3, 11, 22, 33, 12, 24, 36]
+  filtered: List<u8> = [1, 1, 2, 3, 10, 20, 30, 1, 2, 3]
+  expect filter_rows(Image { width: 3, height: 2, pixels: row + row }) == filtered + filtered
+}
+
 test "a file has its size at the front, and the standard ending" {
   file = encode(Image { width: 2, height: 1, pixels: [10, 20, 30, 11, 20, 29] })
   expect file[1..4] == "PNG" and file.be32(16) == 2 and file.be32(20) == 1

@@ -16,3 +16,10 @@ test "the smallest slab has room for a scene's specks" {
   expect slab.growth.grains.size == specks
   expect seep.open_cracks(slab).is_empty() == (scene is :blank)
 }
+
+test "in every scene, pores join each layer to the next" {
+  var rng = random.new(1)
+  var slab = each(Scene.all).lay_out(Extent { width: 100, height: 100 }, edit rng)
+  pores = slab.extent().spots_where(at => slab.pores.get(at) == true)
+  for layer in 0..3 { expect 25 <= pores.count(at => at.layer == layer) <= 75 }
+}

@@ -234,3 +234,16 @@ test "a particle sticks to growth on any side, at a corner or through a pore" {
   expect sticks_toward(x, y, layers, 9) == (is_in_plane != (layers != 0))
   expect sticks_toward(x, y, layers, 0) == (layers == 0)
 }
+
+test "a particle between two ferns is as likely to join one as the other" {
+  var slab = Slab.new(Extent { width: 16, height: 400 }), rng = random.new(1)
+  for y in 0..400 by 2 {
+    expect slab.plant(Spot { x: 4, y, layer: 0 }, :rust)
+      and slab.plant(Spot { x: 6, y, layer: 0 }, :rust)
+    add_swarm(edit slab, Spot { x: 5, y, layer: 0 }, 1)
+    while not slab.particles.is_empty() { try_sticking(edit slab, 0, Dials {}, edit rng) }
+  }
+
+  grains = slab.growth.grains
+  expect 80 <= grains.count(grain => grain.at.x == 5 and grains[grain.speck].at.x == 4) <= 120
+}

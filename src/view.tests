@@ -8,7 +8,7 @@ const escape = "\x1b"
 
 with Fs, Disk = FakeDisk.new()
 
-type Game { app: App, session: ui.Session, screen: Text = "" }
+type Game { app: App, session: ui.Session, screen: Text = "", highlighted: Text = "" }
 
 fn Game.new(scene: Scene, extent: Extent = Extent { width: 110, height: 88 }) -> Game {
   var game = Game { app: App.new(scene, extent, 1), session: ui.Session.new((80, 24)) }
@@ -19,8 +19,8 @@ fn Game.new(scene: Scene, extent: Extent = Extent { width: 110, height: 88 }) ->
 fn Game.press(edit self, keys: Str) {
   @session.send_keys(keys, uses_alt: false)
   edit app = @app
-  @screen =
-    @session.render((edit provider) => with ui.View = edit provider { show(edit app) }).text()
+  frame = @session.render((edit provider) => with ui.View = edit provider { show(edit app) })
+  (@screen, @highlighted) = (frame.text(), ui.highlighted_text(frame))
 }
 
 fn Game.wait(edit self, ticks: Int) {
@@ -71,6 +71,23 @@ test "brackets change the layer, and stop at the slab's faces" {
   expect game.screen.contains("Layer 1 of 4")
   game.press("]]]]]")
   expect game.screen.contains("Layer 4 of 4")
+}
+
+test "the screen draws the layer that the panel names" {
+  var game = Game.new(:blank)
+  game.press("w]p")
+  expect game.screen.contains("Layer 3 of 4") and game.screen.contains("⠁")
+  game.press(each("[", "]"))
+  expect not game.screen.contains("⠁")
+}
+
+test "the panel marks the chosen mineral and dial, and says what the tools cut" {
+  var game = Game.new(:blank)
+  expect game.highlighted.words().list() == ["Manganese", "Texture"]
+  expect game.screen.contains("Tools cut all layers")
+  game.press("5\t\ta")
+  expect game.highlighted.words().list() == ["Azurite", "Heading"]
+  expect game.screen.contains("Tools cut this layer")
 }
 
 fn Game.count(self, ground: Ground) -> Int {
@@ -315,7 +332,7 @@ test "? lists every key on a small screen, and time stops behind it" {
   game.wait(3)
   expect game.screen.contains("plant a speck") and game.screen.contains("Esc close")
   expect not game.screen.contains("…") and game.app.slab.released == 0
-  game.press(escape)
+  game.press(each(escape, "?"))
   expect game.app.dialog is none
 }
 
