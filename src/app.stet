@@ -73,6 +73,8 @@ pub fn App.is_growing(self) -> Bool {
 }
 
 pub fn App.tick(edit self) {
+  claim seep.has_aged(old @slab, @slab) and seep.has_kept_out(old @slab, @slab)
+
   seep.advance(edit @slab, @dials, edit @rng, @dials.steps_per_tick(@slab.extent()))
 }
 

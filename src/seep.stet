@@ -16,7 +16,7 @@ const sideways: [Step; 4] = [:up, :right, :down, :left]
 
 // All that time does to the stone is to fill plain cells with deposits, and to choke the cracks
 // that those are near.
-spec fn has_aged(before: Slab, after: Slab) -> Bool {
+pub spec fn has_aged(before: Slab, after: Slab) -> Bool {
   grains = after.growth.grains
   first_new = before.growth.grains.size
   keeps_growth(before, after)
@@ -67,7 +67,7 @@ spec fn share_a_side(a: Spot, b: Spot) -> Bool {
 }
 
 // No particle has got into a room that was shut, and nothing has grown there.
-spec fn has_kept_out(before: Slab, after: Slab) -> Bool {
+pub spec fn has_kept_out(before: Slab, after: Slab) -> Bool {
   every room: Set<Spot> {
     if is_shut(before, room) {
       is_shut(after, room) and every at in room { after.cells.get(at) == before.cells.get(at) }
