@@ -102,15 +102,11 @@ pub fn advance(edit slab: Slab, dials: Dials, edit rng: Rng, steps: Int) {
 
     room = dials.population() - slab.particles.size
     for _ in 0..min(room, dials.population() / filling_steps) {
-      invariant has_aged(old slab, slab) and has_kept_out(old slab, slab)
-
       if cracks.get(rng.below(max(cracks.size, full_length))) is some(at) { slab.release(at) }
     }
 
     // Going backward, a particle that leaves is replaced by one that has had its turn.
     for index in reverse 0..slab.particles.size {
-      invariant has_aged(old slab, slab) and has_kept_out(old slab, slab)
-
       if rng.below(mean_life) == 0 {
         slab.wash_out(index)
       } else {

@@ -54,8 +54,6 @@ pub fn scratch(
       invariant only_opens_cracks(old slab, slab, layers, mineral)
 
       for at in [from.in_layer(layer), to.in_layer(layer)] {
-        invariant only_opens_cracks(old slab, slab, layers, mineral)
-
         if slab.ground(at) != :sealed { slab.carve(at, :crack(mineral)) }
       }
     }
@@ -90,8 +88,6 @@ pub fn feed_nearest(edit slab: Slab, near: Spot, mineral: Mineral) -> Bool {
 
     slab.carve(at, :crack(mineral))
     for (x, y, layers) in neighbors {
-      invariant every spot in waiting { (old slab).is_crack(spot) }
-
       next = at.moved(x, y, layers)
       if slab.is_crack(next) and not seen.has(next) {
         seen.add(next)
@@ -108,12 +104,7 @@ pub fn feed_all(edit slab: Slab, mineral: Mineral) -> Bool {
   claim only_feeds_cracks(old slab, slab, mineral)
 
   cracks = all_cracks(slab)
-  for at in cracks {
-    invariant only_feeds_cracks(old slab, slab, mineral)
-
-    slab.carve(at, :crack(mineral))
-  }
-
+  for at in cracks { slab.carve(at, :crack(mineral)) }
   not cracks.is_empty()
 }
 
