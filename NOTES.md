@@ -11,6 +11,7 @@
 4. Particles released always equal those wandering, stuck and washed out.
 5. Nothing that I do to a slab damages what has grown in it.
 6. Saving a picture never replaces a file that I already have.
+7. Only my tools change seals and pores. Passing time never does.
 
 ## Other rules that a player would notice
 - A particle is washed out when it steps off the slab's edge, when it's sealed over, or by a slow drain that speeds up once no crack is open.
@@ -18,7 +19,7 @@
 - Nothing sticks in a crack, whether it's open or choked.
 - A new deposit chokes the cracks of its own family within 6 cells in its layer, even behind a seal.
 - Short cracks let in fewer particles than long ones, so they may not reach the flow dial's number.
-- Scratching doesn't cut a seal. Sealing covers a crack. Mending leaves pores.
+- A scratch is unbroken, even along the slab's edge, but doesn't cut a seal or growth. Sealing covers a crack. Mending leaves pores.
 - A speck is planted only in the layer that's in view, and isn't counted as a stuck particle.
 - Time stops while the slab is split or a dialog is open.
 - A slab's sides are 16 to 1,024 cells. Resizing the terminal doesn't change them, and a new slab has the same size, with its scene's dials.
