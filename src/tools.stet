@@ -26,7 +26,7 @@ pub spec fn only_opens_cracks(
 pub spec fn only_feeds_cracks(before: Slab, after: Slab, mineral: Mineral) -> Bool {
   has_same_contents(before, after) and every at: Spot {
     after.cells.get(at) == before.cells.get(at)
-      or (before.is_crack(at) and after.ground(at) == :crack(mineral))
+      or (before.ground(at) is some(:crack(_) | :dry_crack) and after.ground(at) == :crack(mineral))
   }
 }
 
