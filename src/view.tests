@@ -183,6 +183,18 @@ test "f feeds the whole of a crack that was scratched down the slab's edge" {
   expect game.count(:crack(:manganese)) == 0 and game.count(:crack(:azurite)) > 0
 }
 
+test "f feeds the whole of a crack that was scratched beside a wall" {
+  var game = Game.new(:blank)
+  game.press("KKxJJJJxlcKKKKc5f")
+  expect game.count(:crack(:manganese)) == 0 and game.count(:crack(:azurite)) > 0
+}
+
+test "mending or sealing along a scratch leaves none of it open" {
+  var game = Game.new(:blank)
+  game.press("KKcJJJJc{each("e", "x")}KKKK")
+  expect game.count(:crack(:manganese)) == 0
+}
+
 test "o drills through the slab" {
   var game = Game.new(:blank)
   game.press("o")
