@@ -49,6 +49,15 @@ pub type App {
     has_same_seals(old @slab, @slab)
   }
 
+// No cell has changed, except in the blocks from one place of the cursor to another.
+spec fn stays_on_path(before: Slab, after: Slab, from: Block, to: Block) -> Bool {
+  every at: Spot {
+    after.cells.get(at) == before.cells.get(at)
+      or (2 * min(from.column, to.column) <= at.x < 2 * (max(from.column, to.column) + 1)
+        and 4 * min(from.row, to.row) <= at.y < 4 * (max(from.row, to.row) + 1))
+  }
+}
+
 pub fn App.new(scene: Scene, extent: Extent, seed: u64) -> App {
   var rng = random.new(seed)
   slab = scene.lay_out(extent, edit rng)
@@ -99,6 +108,7 @@ pub fn App.move_cursor(edit self, heading: Heading, blocks: Int) {
   claim @pen == old @pen
   claim if @pen is none { @slab == old @slab }
   claim if @pen == :scratch { has_same_seals(old @slab, @slab) }
+  claim stays_on_path(old @slab, @slab, old @cursor, @cursor)
 
   last = dots.last_block(@slab.extent())
   for _ in 0..blocks {
@@ -113,6 +123,7 @@ pub fn App.move_cursor(edit self, heading: Heading, blocks: Int) {
 pub fn App.toggle_pen(edit self, pen: Pen) {
   claim if old @pen == pen { @pen is none and @slab == old @slab } else { @pen == pen }
   claim if pen is :scratch { has_same_seals(old @slab, @slab) }
+  claim stays_on_path(old @slab, @slab, old @cursor, old @cursor)
 
   was_down = @pen == pen
   @lift_pen()

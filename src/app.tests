@@ -39,3 +39,23 @@ test "planting takes any plain cell under the cursor, until there's none" {
   app.plant()
   expect app.slab.growth.grains.size == 8 and app.notice == "A speck needs plain stone."
 }
+
+// An odd size leaves some blocks partly outside the slab.
+test "any stroke scratches one crack, in just the blocks that the cursor passes" (
+  path: [Heading; 12],
+  seed: u8,
+) {
+  var app = App.new(:blank, Extent { width: 17, height: 18 }, seed)
+  var passed = Set.of([app.cursor])
+  app.toggle_pen(:scratch)
+  for heading in path {
+    app.move_cursor(heading, 1)
+    passed.add(app.cursor)
+  }
+
+  app.mineral = :azurite
+  app.feed_nearest()
+  cracks = app.slab.extent().spots_where(at => app.slab.is_crack(at))
+  expect Set.of(cracks.map(at => dots.block_of(at))) == passed
+  expect cracks.all(at => app.slab.ground(at) == :crack(:azurite))
+}
