@@ -19,7 +19,8 @@
 - Nothing sticks in a crack, whether it's open or choked.
 - A new deposit chokes the cracks of its own family within 6 cells in its layer, even behind a seal.
 - Short cracks let in fewer particles than long ones, so they may not reach the flow dial's number.
-- A scratch is unbroken, even along the slab's edge, but doesn't cut a seal or growth. Sealing covers a crack. Mending leaves pores.
+- A pen changes only the characters that the cursor passes, so mending or sealing along a scratch covers all of it.
+- A scratch is unbroken, even along the slab's edge or a wall, but doesn't cut a seal or growth. Sealing covers a crack. Mending leaves pores.
 - A speck is planted only in the layer that's in view, and isn't counted as a stuck particle.
 - Time stops while the slab is split or a dialog is open.
 - A slab's sides are 16 to 1,024 cells. Resizing the terminal doesn't change them, and a new slab has the same size, with its scene's dials.

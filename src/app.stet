@@ -112,10 +112,16 @@ pub fn App.move_cursor(edit self, heading: Heading, blocks: Int) {
 
   last = dots.last_block(@slab.extent())
   for _ in 0..blocks {
+    invariant stays_on_path(old @slab, @slab, old @cursor, @cursor)
+    invariant (@cursor.column - old @cursor.column).sign() == heading.step.x
+      or @cursor.column == old @cursor.column
+    invariant (@cursor.row - old @cursor.row).sign() == heading.step.y
+      or @cursor.row == old @cursor.row
+
     next = Block { column: @cursor.column + heading.step.x, row: @cursor.row + heading.step.y }
     if not (0 <= next.column <= last.column and 0 <= next.row <= last.row) { return }
-    @cursor = next
-    @use_pen()
+    previous = replace(edit @cursor, next)
+    @use_pen(previous)
   }
 }
 
@@ -129,25 +135,29 @@ pub fn App.toggle_pen(edit self, pen: Pen) {
   @lift_pen()
   if was_down { return }
   @pen = pen
-  @use_pen()
+  @use_pen(@cursor)
 }
 
 pub fn App.lift_pen(edit self) { (@pen, @scratch_tip) = (none, none) }
 
-fn App.use_pen(edit self) {
+// `previous` is where the cursor has come from, or where it is if the pen has just been put down.
+fn App.use_pen(edit self, previous: Block) {
+  claim stays_on_path(old @slab, @slab, previous, @cursor)
+
   pen = @pen else return
   match pen {
-    :scratch => @scratch()
+    :scratch => @scratch(previous)
     :seal => @fill_block(:sealed)
     :mend => @fill_block(:stone)
   }
 }
 
-fn App.scratch(edit self) {
+fn App.scratch(edit self, previous: Block) {
   inside = @cursor.spots(@layer).filter(at => @slab.extent().has(at))
   target = @rng.choice(inside) else panic("the cursor is on the slab")
   to = Point { x: target.x, y: target.y }
-  tools.scratch(edit @slab, @scratch_tip else to, to, @cut_layers(), @mineral, edit @rng)
+  area = previous.area_to(@cursor)
+  tools.scratch(edit @slab, @scratch_tip else to, to, area, @cut_layers(), @mineral, edit @rng)
   @scratch_tip = to
 }
 

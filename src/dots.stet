@@ -4,7 +4,7 @@ import ./face { Face }
 import ./grid { Extent, Layer, Spot, all_layers }
 import ./palette { Color }
 import ./slab { Slab }
-import ./tools { Point }
+import ./tools { Area, Point }
 
 pub const block_width = 2
 pub const block_height = 4
@@ -19,6 +19,15 @@ pub fn Block.spots(self, layer: Int) -> [Spot; 8] {
   var spots = [corner; 8]
   for dot, (x, y) in dot_offsets { spots[dot] = corner.moved(x, y) }
   spots
+}
+
+// Returns the smallest area that holds both blocks.
+pub fn Block.area_to(self, other: Block) -> Area {
+  (a, b) = (@corner(), other.corner())
+  Area {
+    top_left: Point { x: min(a.x, b.x), y: min(a.y, b.y) },
+    bottom_right: Point { x: max(a.x, b.x) + block_width - 1, y: max(a.y, b.y) + block_height - 1 },
+  }
 }
 
 pub fn block_of(at: Spot) -> Block {

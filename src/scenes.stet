@@ -5,7 +5,7 @@ import ./dials { Dials }
 import ./grid { Extent, Layer, Spot, all_layers }
 import ./mineral { Mineral }
 import ./slab { Slab }
-import ./tools { Point }
+import ./tools { Area, Point }
 
 pub table Scene | title: Str {
   ferns         | "Ferns, reaching for a crack"
@@ -81,7 +81,8 @@ fn place(extent: Extent, percent: (F64, F64)) -> Point {
 
 fn crack(edit slab: Slab, from: (F64, F64), to: (F64, F64), mineral: Mineral, edit rng: Rng) {
   extent = slab.extent()
-  tools.scratch(edit slab, place(extent, from), place(extent, to), all_layers, mineral, edit rng)
+  (start, end) = (place(extent, from), place(extent, to))
+  tools.scratch(edit slab, start, end, Area.whole(extent), all_layers, mineral, edit rng)
 }
 
 // Plants a speck in every layer, so that every seam has something to show.

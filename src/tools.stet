@@ -1,6 +1,6 @@
 // What the player's tools do to a slab.
 import random { Rng }
-import ./grid { Layer, Spot, neighbors }
+import ./grid { Extent, Layer, Spot, neighbors }
 import ./mineral { Mineral }
 import ./slab { Slab, has_same_seals }
 
@@ -9,16 +9,42 @@ pub data Point { x: Int, y: Int }
 
 pub fn Point.in_layer(self, layer: Int) -> Spot { Spot { x: @x, y: @y, layer } }
 
-// Some cells in these layers may now be cracks of `mineral`, and nothing else has changed.
+// A rectangle on the slab's face, with its corners.
+pub data Area { top_left: Point, bottom_right: Point }
+
+pub fn Area.whole(extent: Extent) -> Area {
+  Area {
+    top_left: Point { x: 0, y: 0 },
+    bottom_right: Point { x: extent.width - 1, y: extent.height - 1 },
+  }
+}
+
+pub fn Area.has(self, x: Int, y: Int) -> Bool {
+  @top_left.x <= x <= @bottom_right.x and @top_left.y <= y <= @bottom_right.y
+}
+
+// Returns the point of the area that's nearest to this one.
+fn Area.nearest(self, point: Point) -> Point {
+  Point {
+    x: point.x.clamp(@top_left.x, @bottom_right.x),
+    y: point.y.clamp(@top_left.y, @bottom_right.y),
+  }
+}
+
+// Some cells in this area and these layers may now be cracks of `mineral`, and nothing else has
+// changed.
 pub spec fn only_opens_cracks(
   before: Slab,
   after: Slab,
+  area: Area,
   layers: [Layer],
   mineral: Mineral,
 ) -> Bool {
   has_same_contents(before, after) and has_same_seals(before, after) and every at: Spot {
     after.cells.get(at) == before.cells.get(at)
-      or (after.ground(at) == :crack(mineral) and any layer in layers { layer == at.layer })
+      or (after.ground(at) == :crack(mineral)
+        and area.has(at.x, at.y)
+        and any layer in layers { layer == at.layer })
   }
 }
 
@@ -36,22 +62,25 @@ spec fn has_same_contents(before: Slab, after: Slab) -> Bool {
     and after.particles == before.particles
 }
 
-// Opens a jagged but unbroken crack from one point to another. It doesn't cut seals or growth.
+// Opens a jagged but unbroken crack from one point to another, within `area`. It doesn't cut seals
+// or growth.
 pub fn scratch(
   edit slab: Slab,
   from: Point,
   to: Point,
+  area: Area,
   layers: [Layer],
   mineral: Mineral,
   edit rng: Rng,
 ) {
   require slab.extent().has(from.in_layer(0)), slab.extent().has(to.in_layer(0))
-  claim only_opens_cracks(old slab, slab, layers, mineral)
+  require area.has(from.x, from.y), area.has(to.x, to.y)
+  claim only_opens_cracks(old slab, slab, area, layers, mineral)
 
   length = max((to.x - from.x).abs(), (to.y - from.y).abs())
   if length <= 1 {
     for layer in layers {
-      invariant only_opens_cracks(old slab, slab, layers, mineral)
+      invariant only_opens_cracks(old slab, slab, area, layers, mineral)
 
       for at in [from.in_layer(layer), to.in_layer(layer)] {
         if slab.ground(at) != :sealed { slab.carve(at, :crack(mineral)) }
@@ -61,16 +90,16 @@ pub fn scratch(
     return
   }
 
-  // A crack that strayed off the slab would come back in pieces.
   wobble = min(length / 5, 2)
-  extent = slab.extent()
-  middle = Point {
-    x: ((from.x + to.x) / 2 + rng.between(-wobble, wobble)).clamp(0, extent.width - 1),
-    y: ((from.y + to.y) / 2 + rng.between(-wobble, wobble)).clamp(0, extent.height - 1),
+  strayed = Point {
+    x: (from.x + to.x) / 2 + rng.between(-wobble, wobble),
+    y: (from.y + to.y) / 2 + rng.between(-wobble, wobble),
   }
 
-  scratch(edit slab, from, middle, layers, mineral, edit rng)
-  scratch(edit slab, middle, to, layers, mineral, edit rng)
+  // A crack that left the slab, or ran into a wall beside its area, would come back in pieces.
+  middle = Area.whole(slab.extent()).nearest(area.nearest(strayed))
+  scratch(edit slab, from, middle, area, layers, mineral, edit rng)
+  scratch(edit slab, middle, to, area, layers, mineral, edit rng)
 }
 
 // Makes the crack that's nearest to `near` carry this mineral, along with all that's joined to it,

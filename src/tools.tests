@@ -6,12 +6,20 @@ fn blank() -> Slab { Slab.new(Extent { width: 64, height: 64 }) }
 
 fn scratch_row(edit slab: Slab, y: Int) {
   var rng = random.new(1)
-  scratch(edit slab, Point { x: 5, y }, Point { x: 58, y }, [0, 1], :rust, edit rng)
+  scratch(
+    edit slab,
+    Point { x: 5, y },
+    Point { x: 58, y },
+    Area.whole(slab.extent()),
+    [0, 1],
+    :rust,
+    edit rng,
+  )
 }
 
 fn expect_unbroken_scratch(from: Point, to: Point, seed: u64) {
   var slab = blank(), rng = random.new(seed)
-  scratch(edit slab, from, to, [2], :rust, edit rng)
+  scratch(edit slab, from, to, Area.whole(slab.extent()), [2], :rust, edit rng)
   expect feed_nearest(edit slab, from.in_layer(2), :ochre)
   expect slab.ground(to.in_layer(2)) == :crack(:ochre)
   expect all_cracks(slab).all(at => at.layer == 2 and slab.ground(at) == :crack(:ochre))
