@@ -302,6 +302,14 @@ test "the other half is a mirror image" {
   expect game.screen.lines()[0] == " ".repeat(12 + 54) + "⠈"
 }
 
+test "a slab that's wider than the screen splits at the cursor, on either half" {
+  var game = Game.new(:blank, Extent { width: 400, height: 16 })
+  game.press("H".repeat(20) + "[p\r")
+  expect game.screen.contains("The upper half") and game.screen.contains("⠈")
+  game.press("\t")
+  expect game.screen.contains("The lower half") and game.screen.contains("⠁")
+}
+
 // Splits a small slab whose layers each have one speck: the top one's is leftmost, and so on.
 fn split_specked_slab() -> Game {
   var game = Game.new(:blank, Extent { width: 16, height: 16 })
