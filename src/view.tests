@@ -310,6 +310,15 @@ test "a slab that's wider than the screen splits at the cursor, on either half" 
   expect game.screen.contains("The lower half") and game.screen.contains("⠁")
 }
 
+test "on either half, the arrows scroll the way that they point" {
+  (key, shift) = each(("l", -1), ("h", 1))
+  var game = Game.new(:blank, Extent { width: 400, height: 16 })
+  game.press("p\r{each("", "\t")}")
+  indent = game.screen.lines()[10].count(" ")
+  game.press(key)
+  expect indent > 0 and game.screen.lines()[10].count(" ") == indent + shift
+}
+
 // Splits a small slab whose layers each have one speck: the top one's is leftmost, and so on.
 fn split_specked_slab() -> Game {
   var game = Game.new(:blank, Extent { width: 16, height: 16 })
