@@ -22,6 +22,7 @@
 - A pen changes only the characters that the cursor passes, so mending or sealing along a scratch covers all of it.
 - A scratch is unbroken, even along the slab's edge or a wall, but doesn't cut a seal or growth. Sealing covers a crack. Mending leaves pores.
 - A speck is planted only in the layer that's in view, and isn't counted as a stuck particle.
+- The upper half is a mirror image. If the slab doesn't fit, either half opens at the cursor's place, and the arrows scroll it.
 - Time stops while the slab is split or a dialog is open.
 - A slab's sides are 16 to 1,024 cells. Resizing the terminal doesn't change them, and a new slab has the same size, with its scene's dials.
 - A picture takes the lowest free number, from pictures/fern-001.png. The slab itself isn't saved, so `q` and `n` ask first, though Ctrl-C doesn't.

@@ -105,10 +105,13 @@ fn has_pore(slab: Slab, at: Spot) -> Bool {
   slab.pores.get(at) == true or slab.pores.get(at.moved(0, 0, -1)) == true
 }
 
-// Draws a face of the split slab, with no cursor, particles or pores.
-pub fn draw_face(edit frame: Frame, slab: Slab, face: Face, focus: Block) {
+// Draws a face of the split slab, with no cursor, particles or pores. It scrolls to the stone
+// that's under `cursor`.
+pub fn draw_face(edit frame: Frame, slab: Slab, face: Face, cursor: Block) {
   layers = face.layers()
   last_x = slab.extent().width - 1
+  mirrored = Block { ..cursor, column: (last_x - cursor.corner().x) / block_width }
+  focus = if face.is_mirrored() { mirrored } else { cursor }
   draw_blocks(edit frame, slab.extent(), focus, block => {
     stone = stone_behind(block)
     for (layer, showing) in layers {

@@ -166,8 +166,9 @@ table keys_for(heading: Heading) -> (tui.Key, Char, Char) {
 }
 
 fn cursor_keys(edit app: App) {
+  is_mirrored = app.face is some(face) and face.is_mirrored()
   for heading in Heading.all {
-    (arrow, letter, capital) = keys_for(heading)
+    (arrow, letter, capital) = keys_for(if is_mirrored { heading.mirrored() } else { heading })
     if ui.is_pressed(arrow) or is_typed(letter) { app.move_cursor(heading, 1) }
     if ui.is_pressed(arrow, mods: :shift) or is_typed(capital) { app.move_cursor(heading, stride) }
   }
