@@ -384,6 +384,14 @@ test "particles go on wandering after the flow is turned off" {
   expect game.app.slab.released == before.released and game.app.slab.particles != before.particles
 }
 
+test "with the flow at 0, the screen blames the flow, and doesn't say that a fed crack seeps" {
+  var game = Game.new(:ferns)
+  game.press("\t\t\t--l")
+  expect game.screen.contains("Turn up the flow")
+  game.press(each("f", "F"))
+  expect not game.screen.contains("seeps")
+}
+
 test "a new slab has the old one's size and its scene's dials, whatever the terminal does" {
   number = each(1..=4)
   extent = Extent { width: 40, height: 20 }
