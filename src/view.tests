@@ -2,6 +2,7 @@
 import system { FakeDisk }
 import ./face { Half }
 import ./scenes { Scene }
+import ./seep
 import ./slab { Ground }
 
 const escape = "\x1b"
@@ -390,6 +391,19 @@ test "with the flow at 0, the screen blames the flow, and doesn't say that a fed
   expect game.screen.contains("Turn up the flow")
   game.press(each("f", "F"))
   expect not game.screen.contains("seeps")
+}
+
+test "whatever has dried the slab, doing as the screen says makes it seep" {
+  var game = Game.new(each(Scene.blank, Scene.ferns), Extent { width: 32, height: 32 })
+  game.press("\t\t\t{each("", "--")}")
+  while not game.app.is_dry() { game.app.tick() }
+  game.press("{each("", "--")}HK")
+  for _ in 0..2 {
+    if game.screen.contains("Turn up the flow") { game.press("+l") }
+    if game.screen.contains("Scratch a crack with c") { game.press("cllc") }
+  }
+
+  expect game.app.dials.flow > 0 and not seep.open_cracks(game.app.slab).is_empty()
 }
 
 test "a new slab has the old one's size and its scene's dials, whatever the terminal does" {
