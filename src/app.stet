@@ -203,7 +203,7 @@ pub fn App.drill(edit self) {
 pub fn App.feed_nearest(edit self) {
   is_fed = tools.feed_nearest(edit @slab, @cursor.corner().in_layer(@layer), @mineral)
   @notice = if is_fed {
-    "{@mineral.title} now seeps from the nearest crack."
+    "The nearest crack now carries {@mineral.name}."
   } else {
     "This layer has no crack. Press c to scratch one."
   }
@@ -212,7 +212,7 @@ pub fn App.feed_nearest(edit self) {
 pub fn App.feed_all(edit self) {
   is_fed = tools.feed_all(edit @slab, @mineral)
   @notice = if is_fed {
-    "{@mineral.title} now seeps from every crack."
+    "Every crack now carries {@mineral.name}."
   } else {
     "The slab has no crack. Press c to scratch one."
   }

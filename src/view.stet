@@ -100,6 +100,10 @@ fn status(app: App) -> Text {
 
   if lineage_at_cursor(app) is some(description) { return description }
   if app.is_dry() {
+    if app.dials.flow == 0 {
+      return "Nothing is seeping. Turn up the flow with Tab and +."
+    }
+
     return "Nothing is seeping. Scratch a crack with c, or feed the old ones with F."
   }
 

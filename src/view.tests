@@ -175,7 +175,7 @@ test "f feeds one crack, and F feeds them all" {
   game.press("HH5f")
   expect game.count(:crack(:manganese)) == 0 and game.count(:crack(:rust)) > 0
   game.press("F")
-  expect game.count(:crack(:rust)) == 0 and game.screen.contains("Azurite now seeps")
+  expect game.count(:crack(:rust)) == 0 and game.screen.contains("Every crack now carries azurite")
 }
 
 test "f feeds the whole of a crack that was scratched down the slab's edge" {
@@ -397,9 +397,9 @@ test "whatever has dried the slab, doing as the screen says makes it seep" {
   var game = Game.new(each(Scene.blank, Scene.ferns), Extent { width: 32, height: 32 })
   game.press("\t\t\t{each("", "--")}")
   while not game.app.is_dry() { game.app.tick() }
-  game.press("{each("", "--")}HK")
+  game.press("{each("", "--")}HHKK")  // On growth, the status line would trace it instead.
   for _ in 0..2 {
-    if game.screen.contains("Turn up the flow") { game.press("+l") }
+    if game.screen.contains("Turn up the flow") { game.press("+h") }
     if game.screen.contains("Scratch a crack with c") { game.press("cllc") }
   }
 
