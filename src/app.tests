@@ -59,3 +59,12 @@ test "any stroke scratches one crack, in just the blocks that the cursor passes"
   expect Set.of(cracks.map(at => dots.block_of(at))) == passed
   expect cracks.all(at => app.slab.ground(at) == :crack(:azurite))
 }
+
+test "turning the flow off doesn't lengthen a frame while the particles are still there" {
+  var app = App.new(:moss, Extent { width: 350, height: 232 }, 1)
+  app.dials = Dials { current: 0, flow: 9, speed: 9 }
+  for _ in 0..2 { app.tick() }
+  app.dials.flow = 0
+  steps = app.dials.steps_per_tick(app.slab.extent())
+  expect app.slab.particles.size > 4000 and (steps - 1) * app.slab.particles.size <= 800_000
+}
