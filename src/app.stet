@@ -84,6 +84,11 @@ pub fn App.is_growing(self) -> Bool {
 pub fn App.tick(edit self) {
   claim seep.has_aged(old @slab, @slab) and seep.has_kept_out(old @slab, @slab)
 
+  // A frame's work is bounded, both for the particles that are here and for those to come.
+  claim before seep.advance(_, _, _, steps) {
+    (steps - 1) * max(old @slab.particles.size, old @dials.population()) <= 800_000
+  }
+
   seep.advance(edit @slab, @dials, edit @rng, @dials.steps_per_tick(@slab.extent()))
 }
 
