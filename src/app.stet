@@ -85,11 +85,12 @@ pub fn App.tick(edit self) {
   claim seep.has_aged(old @slab, @slab) and seep.has_kept_out(old @slab, @slab)
 
   // A frame's work is bounded, both for the particles that are here and for those to come.
-  claim before seep.advance(_, _, _, steps) {
-    (steps - 1) * max(old @slab.particles.size, old @dials.population()) <= 800_000
+  claim before seep.advance(_, _, _, taken) {
+    (taken - 1) * max(old @slab.particles.size, old @dials.population()) <= 800_000
   }
 
-  seep.advance(edit @slab, @dials, edit @rng, @dials.steps_per_tick(@slab.extent()))
+  steps = @dials.steps_per_tick(@slab.extent(), @slab.particles.size)
+  seep.advance(edit @slab, @dials, edit @rng, steps)
 }
 
 // Looks one layer deeper or shallower, if there is one.

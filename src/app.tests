@@ -10,7 +10,8 @@ test "a tick grows the slab by the dials as the player has set them" (turns: [i8
   var expected = copy app.slab, rng = copy app.rng
   for _ in 0..5 {
     app.tick()
-    seep.advance(edit expected, app.dials, edit rng, app.dials.steps_per_tick(extent))
+    steps = app.dials.steps_per_tick(extent, expected.particles.size)
+    seep.advance(edit expected, app.dials, edit rng, steps)
   }
 
   expect app.slab == expected
@@ -65,6 +66,6 @@ test "turning the flow off doesn't lengthen a frame while the particles are stil
   app.dials = Dials { current: 0, flow: 9, speed: 9 }
   for _ in 0..2 { app.tick() }
   app.dials.flow = 0
-  steps = app.dials.steps_per_tick(app.slab.extent())
+  steps = app.dials.steps_per_tick(app.slab.extent(), app.slab.particles.size)
   expect app.slab.particles.size > 4000 and (steps - 1) * app.slab.particles.size <= 800_000
 }

@@ -91,9 +91,10 @@ pub fn Dials.pore_chance(self) -> F64 { 0.06 * F64(@pores) }
 pub fn Dials.population(self) -> Int { 1000 * @flow }
 
 // Returns how many steps each particle takes between two frames. They have farther to go in a large
-// slab, so time runs faster there, as far as a frame's work allows.
-pub fn Dials.steps_per_tick(self, extent: Extent) -> Int {
-  affordable = max_moves_per_tick / max(@population(), 1000)
+// slab, so time runs faster there, as far as a frame's work allows. More may be `wandering`
+// than the flow asks for, if it has just been turned down.
+pub fn Dials.steps_per_tick(self, extent: Extent, wandering: Size) -> Int {
+  affordable = max_moves_per_tick / max(max(@population(), wandering), 1000)
   at_full_speed = min(extent.width * extent.height / 280, affordable)
   1 + at_full_speed * (@speed + 1).pow(2) / (max_notch + 1).pow(2)
 }

@@ -1,10 +1,11 @@
 test "time runs faster in a large slab, but a frame's work is bounded" (
   dials: Dials,
   extent: Extent,
+  wandering: u16,
 ) {
-  steps = dials.steps_per_tick(extent)
-  expect 1 <= dials.steps_per_tick(Extent { width: 16, height: 16 }) <= steps
-  expect (steps - 1) * dials.population() <= max_moves_per_tick
+  steps = dials.steps_per_tick(extent, wandering)
+  expect 1 <= dials.steps_per_tick(Extent { width: 16, height: 16 }, wandering) <= steps
+  expect (steps - 1) * max(dials.population(), wandering) <= max_moves_per_tick
 }
 
 test "turning a dial leaves the others alone" (dials: Dials, dial: Dial, by: i8) {
@@ -17,7 +18,8 @@ test "turning a dial leaves the others alone" (dials: Dials, dial: Dial, by: i8)
 test "each notch of the speed dial is faster than the last" {
   extent = Extent { width: 200, height: 200 }
   speed = each(0..max_notch)
-  expect Dials { speed }.steps_per_tick(extent) < Dials { speed: speed + 1 }.steps_per_tick(extent)
+  expect Dials { speed }.steps_per_tick(extent, 0)
+    < Dials { speed: speed + 1 }.steps_per_tick(extent, 0)
 }
 
 test "feathers stick best at a tip, and moss in a crevice" {
