@@ -3,6 +3,10 @@
 ## Open questions
 - The spec doesn't say which growth accepts which mineral. Here minerals come in families, and growth accepts its own family, so that one fern can have bands of color.
 - It doesn't say whether splitting ends a slab. Here it doesn't: the slab can be closed again, and grows on.
+- What is one crack, for `f`? Here it's all crack cells that are neighbors, whatever is between them. So `f` also feeds a separate crack that crosses this one in the next layer, with no pore there, or that meets it at a corner between two seals. Joining layers only at pores would stop the first, but then a crack through all layers would need feeding in each.
+- Should Ctrl-C ask, as `q` does? Here it ends the game at once, as closing the terminal or a panic would, and the slab is lost. Only saving slabs would cover all three.
+- Should a wall protect a crack from choking? Here growth chokes it even from behind a seal, though no particle can get across.
+- Should a pore through several layers favor a direction? Here a particle tries going deeper first. At the pores dial's highest, 54% go deeper and 25% shallower.
 
 ## Rules that must always hold
 1. A particle sticks only beside existing growth that accepts its mineral.
@@ -19,7 +23,6 @@
 - Nothing sticks in a crack, whether it's open or choked.
 - A new deposit chokes the cracks of its own family within 6 cells in its layer, even behind a seal.
 - Short cracks let in fewer particles than long ones, so they may not reach the flow dial's number.
-- A pen changes only the characters that the cursor passes, so mending or sealing along a scratch covers all of it.
 - A scratch is unbroken, even along the slab's edge or a wall, but doesn't cut a seal or growth. Sealing covers a crack. Mending leaves pores.
 - A speck is planted only in the layer that's in view, and isn't counted as a stuck particle.
 - The upper half is a mirror image. If the slab doesn't fit, either half opens at the cursor's place, and the arrows scroll it.
