@@ -1,31 +1,41 @@
 # Notes
 
 ## Open questions
-- The spec doesn't say which growth accepts which mineral. Here minerals come in families, and growth accepts its own family, so that one fern can have bands of color.
-- It doesn't say whether splitting ends a slab. Here it doesn't: the slab can be closed again, and grows on.
-- What is one crack, for `f`? Here it's all crack cells that are neighbors, whatever is between them. So `f` also feeds a separate crack that crosses this one in the next layer, with no pore there, or that meets it at a corner between two seals. Joining layers only at pores would stop the first, but then a crack through all layers would need feeding in each.
-- Should Ctrl-C ask, as `q` does? Here it ends the game at once, as closing the terminal or a panic would, and the slab is lost. Only saving slabs would cover all three.
-- Should a wall protect a crack from choking? Here growth chokes it even from behind a seal, though no particle can get across.
-- Should a pore through several layers favor a direction? Here a particle tries going deeper first. At the pores dial's highest, 54% go deeper and 25% shallower.
+- Should Ctrl-C on an earlier moment save the last one instead? Here it saves the moment shown, as `S` does, so the later ones are lost. And saving any moment counts as saving, so `puSR` and Ctrl-C writes no second file.
+- Should closing the terminal, or a signal, save as Ctrl-C does? Here they don't, and the slab is lost.
 
 ## Rules that must always hold
 1. A particle sticks only beside existing growth that accepts its mineral.
 2. A particle never crosses sealed stone, and changes layers only through a pore.
 3. Every deposited cell traces back to exactly one starting speck.
 4. Particles released always equal those wandering, stuck and washed out.
-5. Nothing that I do to a slab damages what has grown in it.
-6. Saving a picture never replaces a file that I already have.
+5. Only a new slab, or going on from an earlier moment, takes growth away. Looking at other moments loses nothing.
+6. Saving a picture or a slab never replaces a file that I already have.
 7. Only my tools change seals and pores. Passing time never does.
+8. Going back, going forward or opening what I saved gives exactly a slab that I had, never a mix of two.
+9. In every moment, and in any file that opens, each deposit traces to one speck through growth that accepts it, no particle is in sealed stone, and the counts add up.
 
 ## Other rules that a player would notice
 - A particle is washed out when it steps off the slab's edge, when it's sealed over, or by a slow drain that speeds up once no crack is open.
 - "Beside" includes corners, unless both cells between are sealed, and includes the other end of a pore.
 - Nothing sticks in a crack, whether it's open or choked.
 - A new deposit chokes the cracks of its own family within 6 cells in its layer, even behind a seal.
+- For `f`, one crack is all crack cells that are neighbors, even across layers with no pore, or at a corner between two seals.
+- In a pore through several layers, a particle tries going deeper first.
 - Short cracks let in fewer particles than long ones, so they may not reach the flow dial's number.
 - A scratch is unbroken, even along the slab's edge or a wall, but doesn't cut a seal or growth. Sealing covers a crack. Mending leaves pores.
 - A speck is planted only in the layer that's in view, and isn't counted as a stuck particle.
 - The upper half is a mirror image. If the slab doesn't fit, either half opens at the cursor's place, and the arrows scroll it.
-- Time stops while the slab is split or a dialog is open.
+- Time stops while the slab is split or a dialog is open. Once it's closed, the slab grows on.
+- At 80 by 24 and at 140 by 44, each scene but blank has 100 deposits after 4 seconds.
+- With the cursor on growth, the status line traces it, and also says if nothing is seeping. What doesn't fit on that line takes the place of the key hints below it.
+- `?` lists the keys that work where I am, on the workbench or a split slab, and fits 80 by 24.
 - A slab's sides are 16 to 1,024 cells. Resizing the terminal doesn't change them, and a new slab has the same size, with its scene's dials.
-- A picture takes the lowest free number, from pictures/fern-001.png. The slab itself isn't saved, so `q` and `n` ask first, though Ctrl-C doesn't.
+- A moment is the whole slab and its luck, but not the dials, the cursor, the layer or the chosen mineral.
+- A moment is kept at the start, just before each use of a tool that changes the slab, and after each second of running in which something stuck. The present is the last. No two in a row are alike, and the first and at least the latest 200 are kept. A new slab has only its own.
+- A pen's whole stroke is one use, which begins when it first changes a cell. A tool that changes nothing keeps no moment, drops none and uses no luck.
+- `u`, `r`, `U` and `R` pause and lift the pen, even at an end. Short of the last moment, the status line says which is shown, and only unpausing or a tool that changes the slab drops the later ones.
+- On the largest slab, with 200 moments, a step takes under a second and the program under 500 MB.
+- A picture takes the lowest free number, from pictures/fern-001.png, and so does a slab, from slabs/slab-001.stone. A slab's file has the moment shown and the dials, and no other moments.
+- `q` and `n` ask first, and `S` works while they do. Ctrl-C doesn't ask, but if a tool has changed the slab since it was started, opened or last saved, it saves as `S` does and prints the outcome. It exits with 130 either way.
+- `--open` starts paused, and can't go with `--scene`, `--width`, `--height` or `--seed` (exit status 2). A file that's unreadable, cut short, damaged or against the rules gets one line on standard error, and exit status 1.
