@@ -40,25 +40,33 @@ pub fn Scene.lay_out(self, extent: Extent, edit rng: Rng) -> Slab {
   slab
 }
 
+// Particles take seconds to cross a slab. So in each scene, short cracks near the specks start them
+// off, and are soon choked. A faster speed would hurry the rest of the growth too.
 fn lay_out_ferns(edit slab: Slab, edit rng: Rng) {
   crack(edit slab, (2.0, 9.0), (62.0, 5.0), :manganese, edit rng)
   crack(edit slab, (68.0, 5.0), (98.0, 11.0), :rust, edit rng)
-  for x in [15.0, 38.0, 62.0, 85.0] { plant(edit slab, (x, 93.0), :manganese) }
+  for x in [15.0, 38.0, 62.0, 85.0] {
+    plant(edit slab, (x, 93.0), :manganese)
+    crack(edit slab, (x + 5.0, 68.0), (x + 2.0, 80.0), :manganese, edit rng)
+  }
 }
 
 fn lay_out_rosette(edit slab: Slab, edit rng: Rng) {
   sides = 16
   for side in 0..sides {
     mineral: Mineral = if side < sides / 2 { :malachite } else { :azurite }
-    crack(edit slab, on_ring(side, sides), on_ring(side + 1, sides), mineral, edit rng)
+    crack(edit slab, on_ring(side, sides, 46), on_ring(side + 1, sides, 46), mineral, edit rng)
+    if side % 2 == 0 {
+      crack(edit slab, on_ring(side, sides, 11), on_ring(side, sides, 19), mineral, edit rng)
+    }
   }
 
   plant(edit slab, (50.0, 50.0), :malachite)
 }
 
-fn on_ring(corner: Int, corners: Int) -> (F64, F64) {
+fn on_ring(corner: Int, corners: Int, radius: F64) -> (F64, F64) {
   angle = tau * (F64(corner) / F64(corners) + 0.125)
-  (50.0 + 46.0 * angle.cos(), 50.0 + 46.0 * angle.sin())
+  (50.0 + radius * angle.cos(), 50.0 + radius * angle.sin())
 }
 
 fn lay_out_moss(edit slab: Slab, edit rng: Rng) {
@@ -66,6 +74,9 @@ fn lay_out_moss(edit slab: Slab, edit rng: Rng) {
   crack(edit slab, (58.0, 14.0), (78.0, 8.0), :ochre, edit rng)
   crack(edit slab, (94.0, 12.0), (96.0, 40.0), :rust, edit rng)
   crack(edit slab, (30.0, 92.0), (70.0, 90.0), :erythrite, edit rng)
+  crack(edit slab, (17.0, 40.0), (19.0, 51.0), :malachite, edit rng)
+  crack(edit slab, (83.0, 40.0), (81.0, 51.0), :rust, edit rng)
+  crack(edit slab, (48.0, 68.0), (50.0, 57.0), :erythrite, edit rng)
   plant(edit slab, (20.0, 60.0), :malachite)
   plant(edit slab, (80.0, 60.0), :rust)
   plant(edit slab, (50.0, 48.0), :erythrite)

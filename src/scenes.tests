@@ -23,3 +23,19 @@ test "in every scene, pores join each layer to the next" {
   pores = slab.extent().spots_where(at => slab.pores.get(at) == true)
   for layer in 0..3 { expect 25 <= pores.count(at => at.layer == layer) <= 75 }
 }
+
+// These slabs fit terminals of 80 by 24 and 140 by 44. Four seconds are 100 frames, so 80 leave
+// some time for a slow machine.
+test "each scene but the blank one has 100 deposits within 4 seconds" {
+  set_time_limit(120s)
+  scene = each(Scene.ferns, Scene.rosette, Scene.moss)
+  extent = each(Extent { width: 110, height: 88 }, Extent { width: 230, height: 168 })
+  var rng = random.new(1), slab = scene.lay_out(extent, edit rng), frames = 0
+  while slab.growth.deposit_count < 100 and frames < 80 {
+    steps = scene.dials().steps_per_tick(extent, slab.particles.size)
+    seep.advance(edit slab, scene.dials(), edit rng, steps)
+    frames += 1
+  }
+
+  expect slab.growth.deposit_count >= 100
+}

@@ -172,8 +172,9 @@ test "a speck can't be planted in a seal, and the notice lasts until the next ke
 
 test "f feeds one crack, and F feeds them all" {
   var game = Game.new(:ferns)
-  game.press("HH5f")
-  expect game.count(:crack(:manganese)) == 0 and game.count(:crack(:rust)) > 0
+  short_cracks = seep.open_cracks(game.app.slab).count(at => at.y > 44)
+  game.press("KKHH5f")
+  expect game.count(:crack(:manganese)) == short_cracks and game.count(:crack(:rust)) > 0
   game.press("F")
   expect game.count(:crack(:rust)) == 0 and game.screen.contains("Every crack now carries azurite")
 }
