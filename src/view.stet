@@ -61,7 +61,7 @@ fn split_slab(app: App, face: Face) {
   ui.canvas((edit frame) => dots.draw_face(edit frame, app.slab, face, app.cursor))
   title = "The {face.half.name} half, split between layers {face.seam + 1} and {face.seam + 2}."
   footer(
-    if app.notice.is_empty() { title } else { app.notice },
+    [if app.notice.is_empty() { title } else { app.notice }],
     "s save  Tab other half  [ ] other seam  Enter close  q quit",
   )
 }
@@ -92,25 +92,28 @@ fn workbench(app: App) {
   footer(status(app), "c crack  p plant  f feed  Tab +/- dials  Enter split  ? all keys  q quit")
 }
 
-fn status(app: App) -> Text {
-  if not app.notice.is_empty() { return app.notice }
+fn status(app: App) -> List<Text> {
+  if not app.notice.is_empty() { return [app.notice] }
   if app.pen is some(pen) {
-    return "{pen.title}: move with the arrows, and lift the pen with Esc."
+    return ["{pen.title}: move with the arrows, and lift the pen with Esc."]
   }
 
-  if lineage_at_cursor(app) is some(description) { return description }
+  if lineage_at_cursor(app) is some(description) {
+    return if app.is_dry() { ["Nothing is seeping.", description] } else { [description] }
+  }
+
   if app.is_dry() {
     if app.dials.flow == 0 {
-      return "Nothing is seeping. Turn up the flow with Tab and +."
+      return ["Nothing is seeping. Turn up the flow with Tab and +."]
     }
 
-    return "Nothing is seeping. Scratch a crack with c, or feed the old ones with F."
+    return ["Nothing is seeping. Scratch a crack with c, or feed the old ones with F."]
   }
 
   if app.slab.growth.grains.is_empty() {
-    "Plant a speck with p, for particles to stick to."
+    ["Plant a speck with p, for particles to stick to."]
   } else {
-    ""
+    []
   }
 }
 
@@ -129,9 +132,18 @@ fn lineage_at_cursor(app: App) -> Text? {
   none
 }
 
-fn footer(status: Str, keys: Str) {
-  ui.label(status)
-  ui.label(keys, style: Style { dim: true })
+// If the messages don't all fit on the status line, the last takes the place of the keys.
+fn footer(messages: [Text], keys: Str) {
+  ui.with_size(height: :fixed(footer_rows), (columns, _) => {
+    line = messages.join(" ")
+    if messages.size > 1 and line.char_count() > columns {
+      ui.label(messages[..messages.size - 1].join(" "))
+      ui.label(messages[messages.size - 1])
+    } else {
+      ui.label(line)
+      ui.label(keys, style: Style { dim: true })
+    }
+  })
 }
 
 fn workbench_keys(edit app: App) {

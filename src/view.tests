@@ -253,6 +253,22 @@ test "the status line gives the length of the way back, and the speck's own mine
   )
 }
 
+test "on growth, the status line also says when nothing is seeping" {
+  var game = Game.new(:rosette, Extent { width: 32, height: 32 })
+  game.press("p")
+  expect game.screen.lines()[22] == "A speck of manganese."
+  while not game.app.is_dry() { game.wait(1) }
+  expect game.screen.lines()[22] == "Nothing is seeping. A speck of manganese."
+  expect game.screen.lines()[23].contains("? all keys")
+}
+
+test "a message that doesn't fit on the status line goes below it, in place of the keys" {
+  var game = Game.new(:blank)
+  game.session.resize((40, 24))
+  game.press("p")
+  expect game.screen.lines()[22..] == ["Nothing is seeping.", "A speck of manganese."]
+}
+
 test "w hides the particles, and shows them again" {
   var game = Game.new(:ferns)
   game.wait(10)
