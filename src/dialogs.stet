@@ -5,7 +5,7 @@ import ./app { App }
 import ./keys { is_digit_typed, is_typed }
 import ./scenes { Scene }
 
-const key_list: [(Str, Str)] = [
+const workbench_keys: [(Str, Str)] = [
   ("arrows, hjkl", "move the cursor, or with Shift, stride"),
   ("1 to 6", "choose a mineral; growth accepts its own family"),
   ("c", "scratch a crack of it as you move; Esc lifts the pen"),
@@ -20,9 +20,17 @@ const key_list: [(Str, Str)] = [
   ("Space", "pause"),
   ("w", "show or hide particles, pores (°) and other layers"),
   ("Enter", "split the slab; then s saves the picture"),
-  ("n", "start a new slab"),
-  ("q", "quit"),
 ]
+
+const split_keys: [(Str, Str)] = [
+  ("s", "save a picture of this face"),
+  ("Tab", "look at the other half"),
+  ("[ ]", "split at a shallower or deeper seam"),
+  ("arrows, hjkl", "scroll a slab that doesn't fit, or with Shift, stride"),
+  ("Enter, Esc", "close the slab"),
+]
+
+const common_keys: [(Str, Str)] = [("n", "start a new slab"), ("q", "quit")]
 
 pub fn show(edit app: App) {
   claim if old app.dialog != :new_slab { app.slab == old app.slab and App.restart never called }
@@ -30,7 +38,8 @@ pub fn show(edit app: App) {
   dialog = app.dialog else return
   match dialog {
     :help => ui.dialog("help", "Keys", width: :fixed(74), () => {
-      for (key, meaning) in key_list { key_row(key.pad_end(13), meaning) }
+      key_list(if app.face is none { workbench_keys } else { split_keys })
+      key_list(common_keys)
       if is_typed('?') { app.dialog = none }
       closer(edit app, "close")
     })
@@ -54,6 +63,10 @@ fn closer(edit app: App, meaning: Str) {
   ui.label("")
   key_row("Esc", meaning)
   if ui.is_pressed(:escape) { app.dialog = none }
+}
+
+fn key_list(keys: [(Str, Str)]) {
+  for (key, meaning) in keys { key_row(key.pad_end(13), meaning) }
 }
 
 fn key_row(key: Str, meaning: Str) {

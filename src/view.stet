@@ -62,7 +62,7 @@ fn split_slab(app: App, face: Face) {
   title = "The {face.half.name} half, split between layers {face.seam + 1} and {face.seam + 2}."
   footer(
     [if app.notice.is_empty() { title } else { app.notice }],
-    "s save  Tab other half  [ ] other seam  Enter close  q quit",
+    "s save  Tab other half  [ ] other seam  Enter close  ? all keys  q quit",
   )
 }
 

@@ -383,6 +383,20 @@ test "? lists every key on a small screen, and time stops behind it" {
   expect game.app.dialog is none
 }
 
+// Returns the first column of the help's list.
+fn Game.listed_keys(self) -> Text {
+  rows = @screen.lines().filter_map(line => line.cut_text("│ ").1)
+  keys = rows.map(row => row.first_bytes(13).trim()).filter(key => not key.is_empty())
+  keys.join(" | ")
+}
+
+test "? on a split slab lists just the keys that work there" {
+  var game = Game.new(:blank)
+  game.press("\r?")
+  expect game.listed_keys() == "s | Tab | [ ] | arrows, hjkl | Enter, Esc | n | q | Esc close"
+  expect game.screen.contains("other half") and not game.screen.contains("…")
+}
+
 test "neither time nor a tool touches the slab while it's split or a dialog is open" {
   var game = Game.new(:ferns)
   game.wait(3)
