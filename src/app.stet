@@ -45,7 +45,7 @@ pub type App {
   claim every method except [restart, drill] { @slab.pores == old @slab.pores }
 
   // Only the sealing and mending pens change seals.
-  claim every method except [restart, toggle_pen, move_cursor, use_pen, fill_block] {
+  claim every method except [restart, toggle_pen, move_cursor, use_pen, fill_block, carve] {
     has_same_seals(old @slab, @slab)
   }
 
@@ -159,11 +159,22 @@ fn App.use_pen(edit self, previous: Block) {
 }
 
 fn App.scratch(edit self, previous: Block) {
+  claim tools.only_opens_cracks(
+    old @slab,
+    @slab,
+    previous.area_to(@cursor),
+    @cut_layers(),
+    @mineral,
+  )
+
+  // Luck is part of a slab, so a scratch that changes no cell doesn't use any up.
+  var rng = @rng
   inside = @cursor.spots(@layer).filter(at => @slab.extent().has(at))
-  target = @rng.choice(inside) else panic("the cursor is on the slab")
+  target = rng.choice(inside) else panic("the cursor is on the slab")
   to = Point { x: target.x, y: target.y }
   area = previous.area_to(@cursor)
-  tools.scratch(edit @slab, @scratch_tip else to, to, area, @cut_layers(), @mineral, edit @rng)
+  spots = tools.plan_scratch(@slab, @scratch_tip else to, to, area, @cut_layers(), edit rng)
+  if @carve(spots, :crack(@mineral)) { @rng = rng }
   @scratch_tip = to
 }
 
@@ -172,9 +183,23 @@ fn App.fill_block(edit self, ground: Ground) {
     if not @is_under_pen(at) { @slab.cells.get(at) == (old @slab).cells.get(at) }
   }
 
+  var spots = List<Spot>()
   for layer in @cut_layers() {
-    for at in @cursor.spots(layer) { @slab.carve(at, ground) }
+    invariant every at in spots { @is_under_pen(at) }
+
+    spots.extend(@cursor.spots(layer))
   }
+
+  _ = @carve(spots, ground)
+}
+
+// Returns whether that changed the slab.
+fn App.carve(edit self, spots: [Spot], ground: Ground) -> Bool {
+  claim tools.has_carved(old @slab, @slab, spots, ground)
+
+  if not tools.would_change(@slab, spots, ground) { return false }
+  tools.carve_all(edit @slab, spots, ground)
+  true
 }
 
 spec fn App.is_under_pen(self, at: Spot) -> Bool {
@@ -207,8 +232,11 @@ pub fn App.drill(edit self) {
 }
 
 pub fn App.feed_nearest(edit self) {
-  is_fed = tools.feed_nearest(edit @slab, @cursor.corner().in_layer(@layer), @mineral)
-  @notice = if is_fed {
+  claim tools.only_feeds_cracks(old @slab, @slab, @mineral)
+
+  crack = tools.nearest_crack(@slab, @cursor.corner().in_layer(@layer))
+  _ = @carve(crack, :crack(@mineral))
+  @notice = if not crack.is_empty() {
     "The nearest crack now carries {@mineral.name}."
   } else {
     "This layer has no crack. Press c to scratch one."
@@ -216,8 +244,11 @@ pub fn App.feed_nearest(edit self) {
 }
 
 pub fn App.feed_all(edit self) {
-  is_fed = tools.feed_all(edit @slab, @mineral)
-  @notice = if is_fed {
+  claim tools.only_feeds_cracks(old @slab, @slab, @mineral)
+
+  cracks = tools.all_cracks(@slab)
+  _ = @carve(cracks, :crack(@mineral))
+  @notice = if not cracks.is_empty() {
     "Every crack now carries {@mineral.name}."
   } else {
     "The slab has no crack. Press c to scratch one."

@@ -69,3 +69,13 @@ test "turning the flow off doesn't lengthen a frame while the particles are stil
   steps = app.dials.steps_per_tick(app.slab.extent(), app.slab.particles.size)
   expect app.slab.particles.size > 4000 and (steps - 1) * app.slab.particles.size <= 800_000
 }
+
+test "a scratch that changes nothing uses no luck" {
+  var app = App.new(:blank, extent, 1)
+  app.toggle_pen(:seal)
+  before = app.rng.stand_in()
+  app.toggle_pen(:scratch)
+  expect app.rng.stand_in() == before
+  app.move_cursor(:right, 1)
+  expect app.rng.stand_in() != before
+}

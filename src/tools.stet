@@ -2,7 +2,7 @@
 import random { Rng }
 import ./grid { Extent, Layer, Spot, neighbors }
 import ./mineral { Mineral }
-import ./slab { Slab, has_same_seals }
+import ./slab { Ground, Slab, has_same_seals, is_sealed, keeps_growth }
 
 // A place on the slab's face, whatever the layer.
 pub data Point { x: Int, y: Int }
@@ -62,6 +62,36 @@ spec fn has_same_contents(before: Slab, after: Slab) -> Bool {
     and after.particles == before.particles
 }
 
+// Those of the spots where nothing has grown are now `ground`, and no other cell has changed.
+pub spec fn has_carved(before: Slab, after: Slab, spots: [Spot], ground: Ground) -> Bool {
+  keeps_growth(before, after)
+    and after.growth == before.growth
+    and after.pores == before.pores
+    and (ground is :sealed or after.particles == before.particles)
+    and every at: Spot {
+      if spots.has(at) and before.cells.get(at) is some(:bare(_)) {
+        after.cells.get(at) == :bare(ground)
+      } else {
+        after.cells.get(at) == before.cells.get(at)
+      }
+    }
+}
+
+// Returns whether carving these spots would make any difference.
+pub fn would_change(slab: Slab, spots: [Spot], ground: Ground) -> Bool {
+  spots.any(at => slab.ground(at) is some(now) and now != ground)
+}
+
+pub fn carve_all(edit slab: Slab, spots: [Spot], ground: Ground) {
+  claim has_carved(old slab, slab, spots, ground)
+
+  for done, at in spots {
+    invariant has_carved(old slab, slab, spots[..done], ground)
+
+    slab.carve(at, ground)
+  }
+}
+
 // Opens a jagged but unbroken crack from one point to another, within `area`. It doesn't cut seals
 // or growth.
 pub fn scratch(
@@ -73,21 +103,31 @@ pub fn scratch(
   mineral: Mineral,
   edit rng: Rng,
 ) {
+  claim only_opens_cracks(old slab, slab, area, layers, mineral)
+
+  spots = plan_scratch(slab, from, to, area, layers, edit rng)
+  carve_all(edit slab, spots, :crack(mineral))
+}
+
+// Returns the spots that such a scratch would carve.
+pub fn plan_scratch(
+  slab: Slab,
+  from: Point,
+  to: Point,
+  area: Area,
+  layers: [Layer],
+  edit rng: Rng,
+) -> List<Spot> {
   require slab.extent().has(from.in_layer(0)), slab.extent().has(to.in_layer(0))
   require area.has(from.x, from.y), area.has(to.x, to.y)
-  claim only_opens_cracks(old slab, slab, area, layers, mineral)
+  claim every at in result {
+    not is_sealed(slab, at) and area.has(at.x, at.y) and any layer in layers { layer == at.layer }
+  }
 
   length = max((to.x - from.x).abs(), (to.y - from.y).abs())
   if length <= 1 {
-    for layer in layers {
-      invariant only_opens_cracks(old slab, slab, area, layers, mineral)
-
-      for at in [from.in_layer(layer), to.in_layer(layer)] {
-        if slab.ground(at) != :sealed { slab.carve(at, :crack(mineral)) }
-      }
-    }
-
-    return
+    ends = layers.map(layer => from.in_layer(layer)) + layers.map(layer => to.in_layer(layer))
+    return ends.filter(at => slab.ground(at) != :sealed)
   }
 
   wobble = min(length / 5, 2)
@@ -98,25 +138,25 @@ pub fn scratch(
 
   // A crack that left the slab, or ran into a wall beside its area, would come back in pieces.
   middle = Area.whole(slab.extent()).nearest(area.nearest(strayed))
-  scratch(edit slab, from, middle, area, layers, mineral, edit rng)
-  scratch(edit slab, middle, to, area, layers, mineral, edit rng)
+  first_half = plan_scratch(slab, from, middle, area, layers, edit rng)
+  first_half + plan_scratch(slab, middle, to, area, layers, edit rng)
 }
 
-// Makes the crack that's nearest to `near` carry this mineral, along with all that's joined to it,
-// and opens its choked parts again. Returns false if that layer has no crack.
-pub fn feed_nearest(edit slab: Slab, near: Spot, mineral: Mineral) -> Bool {
-  claim only_feeds_cracks(old slab, slab, mineral)
+// Returns the crack that's nearest to `near`, along with all that's joined to it, open or choked.
+// It's empty if that layer has no crack.
+pub fn nearest_crack(slab: Slab, near: Spot) -> List<Spot> {
+  claim every at in result { slab.is_crack(at) }
 
   candidates = all_cracks(slab).filter(at => at.layer == near.layer)
-  start = candidates.min_by(at => (at.x - near.x).pow(2) + (at.y - near.y).pow(2)) else return false
+  start = candidates.min_by(at => (at.x - near.x).pow(2) + (at.y - near.y).pow(2)) else return []
 
   var seen = Set.of([start]), waiting: List<Spot> = [start]
   while waiting.pop() is some(at) {
-    invariant only_feeds_cracks(old slab, slab, mineral)
-    invariant every spot in waiting { (old slab).is_crack(spot) }
+    invariant every spot in seen { slab.is_crack(spot) }
 
-    slab.carve(at, :crack(mineral))
     for (x, y, layers) in neighbors {
+      invariant every spot in seen { slab.is_crack(spot) }
+
       next = at.moved(x, y, layers)
       if slab.is_crack(next) and not seen.has(next) {
         seen.add(next)
@@ -125,19 +165,10 @@ pub fn feed_nearest(edit slab: Slab, near: Spot, mineral: Mineral) -> Bool {
     }
   }
 
-  true
+  seen.keys()
 }
 
-// Makes every crack carry this mineral, and opens the choked ones. Returns false if there are none.
-pub fn feed_all(edit slab: Slab, mineral: Mineral) -> Bool {
-  claim only_feeds_cracks(old slab, slab, mineral)
-
-  cracks = all_cracks(slab)
-  for at in cracks { slab.carve(at, :crack(mineral)) }
-  not cracks.is_empty()
-}
-
-fn all_cracks(slab: Slab) -> List<Spot> {
+pub fn all_cracks(slab: Slab) -> List<Spot> {
   claim every at in result { slab.is_crack(at) }
 
   slab.extent().spots_where(at => slab.is_crack(at))

@@ -4,6 +4,19 @@ type Coordinate = Int where 0 <= it < 64
 
 fn blank() -> Slab { Slab.new(Extent { width: 64, height: 64 }) }
 
+// Returns whether there was anything to feed.
+fn feed_nearest(edit slab: Slab, near: Spot, mineral: Mineral) -> Bool {
+  crack = nearest_crack(slab, near)
+  carve_all(edit slab, crack, :crack(mineral))
+  not crack.is_empty()
+}
+
+fn feed_all(edit slab: Slab, mineral: Mineral) -> Bool {
+  cracks = all_cracks(slab)
+  carve_all(edit slab, cracks, :crack(mineral))
+  not cracks.is_empty()
+}
+
 fn scratch_row(edit slab: Slab, y: Int) {
   var rng = random.new(1)
   scratch(
@@ -77,4 +90,14 @@ test "feeding says when there's no crack" {
   expect not feed_all(edit slab, :rust)
   scratch_row(edit slab, 15)
   expect not feed_nearest(edit slab, Spot { x: 5, y: 15, layer: 3 }, :ochre)
+}
+
+test "it's known beforehand whether carving would change the slab" (was: Ground, ground: Ground) {
+  var slab = blank()
+  at = Spot { x: each(0, 1, 64), y: 0, layer: 0 }
+  expect slab.plant(Spot { x: 0, y: 0, layer: 0 }, :rust)
+  slab.carve(at, was)
+  before = slab
+  carve_all(edit slab, [at], ground)
+  expect would_change(before, [at], ground) == (slab != before)
 }
