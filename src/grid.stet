@@ -61,6 +61,12 @@ pub spec fn are_beside(a: Spot, b: Spot) -> Bool {
   }
 }
 
+pub fn Spot.is_beside(self, other: Spot) -> Bool {
+  claim result == are_beside(self, other)
+
+  neighbors.has((other.x - @x, other.y - @y, other.layer - @layer))
+}
+
 pub type Grid<T: Copy + Equal + Plain> { pub readonly extent: Extent, values: List<T> }
   where values.size == layer_count * extent.height * extent.width
 
@@ -71,6 +77,16 @@ pub fn Grid.filled<T: Copy + Equal + Plain>(extent: Extent, value: T) -> Grid<T>
   }
 
   Grid { extent, values: List.filled(layer_count * extent.height * extent.width, value) }
+}
+
+pub fn Grid.filled_by<T: Copy + Equal + Plain>(extent: Extent, value: fn(Spot) -> T) -> Grid<T> {
+  claim result.extent == extent
+  claim every at: Spot {
+    if extent.has(at) { result.get(at) == value(at) }
+  }
+
+  size = layer_count * extent.height * extent.width
+  Grid { extent, values: List.filled_by(size, index => value(extent.spot(index))) }
 }
 
 // Returns none outside the slab.
@@ -95,4 +111,23 @@ fn Extent.index(self, at: Spot) -> Size {
   claim result < layer_count * @height * @width
 
   (at.layer * @height + at.y) * @width + at.x
+}
+
+fn Extent.spot(self, index: Size) -> Spot {
+  require index < layer_count * @height * @width
+  claim @has(result) and @index(result) == index
+
+  row = index / @width
+  Spot { x: index % @width, y: row % @height, layer: row / @height }
+}
+
+// A grid is no more than its extent and what's at each spot.
+pub proof fn same_everywhere<T: Copy + Equal + Plain>(a: Grid<T>, b: Grid<T>) {
+  claim if a.extent == b.extent and every at: Spot { a.get(at) == b.get(at) } { a == b }
+
+  prove every index in 0..a.values.size {
+    if a.extent == b.extent and a.get(a.extent.spot(index)) == b.get(a.extent.spot(index)) {
+      a.values[index] == b.values[index]
+    }
+  }
 }

@@ -27,6 +27,28 @@ pub fn Growth.new() -> Growth {
   Growth {}
 }
 
+// Returns none unless every grain traces back to its speck.
+pub fn Growth.of(take grains: List<Grain>) -> Growth? {
+  claim (result is not none) == every id in 0..(old grains).size { is_rooted(old grains, id) }
+  claim if result is some(growth) { growth.grains == old grains }
+
+  for id, grain in grains {
+    invariant every older in 0..id { is_rooted(grains, older) }
+
+    if grain.parent is some(parent) {
+      if parent >= id { return none }
+      host = grains[parent]
+      if host.speck != grain.speck or not host.at.is_beside(grain.at) { return none }
+      if not host.mineral.accepts(grain.mineral) { return none }
+    } else if grain.speck != id {
+      return none
+    }
+  }
+
+  deposit_count = grains.count(grain => grain.parent is not none)
+  Growth { grains, deposit_count }
+}
+
 pub fn Growth.add_speck(edit self, at: Spot, mineral: Mineral) {
   claim @grains == old @grains + [Grain { at, mineral, parent: none, speck: old @grains.size }]
   claim @deposit_count == old @deposit_count

@@ -37,6 +37,7 @@ pub type Slab {
 
   // Particles released always equal those wandering, stuck and washed out.
   claim @released == @particles.size + @growth.deposit_count + @washed_out
+  claim @washed_out >= 0
 
   // No particle is ever in sealed stone, or outside the slab.
   claim every particle in @particles { is_permeable(@cells, particle.at) }
@@ -66,6 +67,9 @@ pub type Slab {
       id < @growth.grains.size and @growth.grains[id].at == at
     }
   }
+
+  // Growth reaches another layer only through a pore.
+  claim every grain in @growth.grains { has_way_to_parent(@pores, @growth.grains, grain) }
 
   // Nothing removes or changes a grain.
   claim every method { keeps_growth(old self, self) }
@@ -102,6 +106,15 @@ pub spec fn is_permeable(cells: Grid<Cell>, at: Spot) -> Bool {
   cells.get(at) is some(cell) and cell != :bare(:sealed)
 }
 
+spec fn has_way_to_parent(pores: Grid<Bool>, grains: [Grain], grain: Grain) -> Bool {
+  if grain.parent is some(parent) and grains.get(parent) is some(host) {
+    (host.at.layer >= grain.at.layer or pores.get(host.at) == true)
+      and (grain.at.layer >= host.at.layer or pores.get(grain.at) == true)
+  } else {
+    true
+  }
+}
+
 // Two spots touch if they're beside each other with nothing in between. Between layers that takes a
 // pore, and across a corner it takes a way around that isn't sealed.
 pub spec fn touch(slab: Slab, a: Spot, b: Spot) -> Bool {
@@ -127,6 +140,124 @@ pub fn Slab.new(extent: Extent) -> Slab {
     pores: Grid.filled(extent, false),
     growth: Growth.new(),
   }
+}
+
+// What a slab is made of, with no laws. Under a grain, the ground is plain stone.
+pub data Parts {
+  ground: Grid<Ground>,
+  pores: Grid<Bool>,
+  grains: List<Grain>,
+  particles: List<Particle>,
+  released: Int,
+  washed_out: Int,
+}
+
+pub spec fn Parts.are_of(self, slab: Slab) -> Bool {
+  @ground.extent == slab.extent()
+    and @pores.extent == slab.extent()
+    and @grains == slab.growth.grains
+    and @particles == slab.particles
+    and (@released, @washed_out) == (slab.released, slab.washed_out)
+    and every at: Spot {
+      if slab.extent().has(at) {
+        @ground.get(at) == (slab.ground(at) else :stone) and @pores.get(at) == slab.pores.get(at)
+      }
+    }
+}
+
+// No two slabs have the same parts.
+pub proof fn parts_decide(parts: Parts, a: Slab, b: Slab) {
+  claim if parts.are_of(a) and parts.are_of(b) { a == b }
+
+  if parts.are_of(a) and parts.are_of(b) {
+    prove every at: Spot { a.cells.get(at) == b.cells.get(at) }
+    grid.same_everywhere(a.cells, b.cells)
+    grid.same_everywhere(a.pores, b.pores)
+  }
+}
+
+// Returns the slab that has these parts, or none if that would break a law.
+pub fn Slab.assemble(take parts: Parts) -> Slab? {
+  claim if result is some(slab) { (old parts).are_of(slab) }
+  claim every slab: Slab {
+    if (old parts).are_of(slab) { result is not none }
+  }
+
+  prove every slab: Slab {
+    if parts.are_of(slab) { are_placed(parts.ground, parts.grains, slab.cells) }
+  }
+
+  Parts { ground, pores, grains, particles, released, washed_out } = take parts
+  if pores.extent != ground.extent or has_bottom_pore(pores) { return none }
+  cells = try place_grains(ground, grains)
+  growth = try Growth.of(grains)
+  if not growth.grains.all(grain => is_joined(pores, growth.grains, grain)) { return none }
+  if particles.any(particle => ground.get(particle.at) is none | some(:sealed)) { return none }
+  if not 0 <= washed_out <= released { return none }
+  if released - washed_out != particles.size + growth.deposit_count { return none }
+  Slab { cells, pores, growth, particles, released, washed_out }
+}
+
+fn has_bottom_pore(pores: Grid<Bool>) -> Bool {
+  claim result == any at: Spot { at.layer == grid.layer_count - 1 and pores.get(at) == true }
+
+  for y in 0..pores.extent.height {
+    invariant every at: Spot {
+      if at.layer == grid.layer_count - 1 and at.y < y { pores.get(at) != true }
+    }
+
+    for x in 0..pores.extent.width {
+      invariant every at: Spot {
+        if at.layer == grid.layer_count - 1 and at.y == y and at.x < x { pores.get(at) != true }
+      }
+
+      if pores.get(Spot { x, y, layer: grid.layer_count - 1 }) == true { return true }
+    }
+  }
+
+  false
+}
+
+// Returns none unless each grain has a cell of plain stone to itself.
+fn place_grains(ground: Grid<Ground>, grains: [Grain]) -> Grid<Cell>? {
+  claim if result is some(placed) { are_placed(ground, grains, placed) }
+  claim every placed: Grid<Cell> {
+    if are_placed(ground, grains, placed) { result is not none }
+  }
+
+  var cells = Grid.filled_by(ground.extent, at => {
+    Cell.bare(ground.get(at) else panic("the spot is in the grid"))
+  })
+
+  for id, grain in grains {
+    invariant are_placed(ground, grains[..id], cells)
+
+    if cells.get(grain.at) != :bare(:stone) { return none }
+    cells.set(grain.at, :grown(id))
+  }
+
+  cells
+}
+
+spec fn are_placed(ground: Grid<Ground>, grains: [Grain], cells: Grid<Cell>) -> Bool {
+  cells.extent == ground.extent
+    and (every id, grain in grains { cells.get(grain.at) is some(:grown(held)) and held == id })
+    and every at: Spot {
+      match cells.get(at) {
+        some(:grown(id)) => id < grains.size and grains[id].at == at and ground.get(at) == :stone
+        some(:bare(bare)) => ground.get(at) == bare
+        none => true
+      }
+    }
+}
+
+fn is_joined(pores: Grid<Bool>, grains: [Grain], grain: Grain) -> Bool {
+  claim result == has_way_to_parent(pores, grains, grain)
+
+  parent = grain.parent else return true
+  at = grains[parent].at
+  at.layer == grain.at.layer
+    or pores.get(if at.layer < grain.at.layer { at } else { grain.at }) == true
 }
 
 pub fn Slab.extent(self) -> Extent { @cells.extent }

@@ -134,3 +134,59 @@ test "growth reaches another layer only through a pore" {
   slab.drill(middle)
   expect slab.stick(0, below)
 }
+
+// A speck in the middle, with a deposit beside it and one below it, a seal, and one particle.
+fn sample_parts() -> Parts {
+  var ground = Grid.filled(extent, Ground.stone), pores = Grid.filled(extent, false)
+  ground.set(middle.moved(0, 1), :sealed)
+  pores.set(middle, true)
+  Parts {
+    ground,
+    pores,
+    grains: [
+      Grain { at: middle, mineral: :rust, parent: none, speck: 0 },
+      Grain { at: middle.moved(1, 1), mineral: :ochre, parent: 0, speck: 0 },
+      Grain { at: middle.moved(0, 0, 1), mineral: :rust, parent: 0, speck: 0 },
+    ],
+    particles: [Particle { at: middle.moved(3, 3), mineral: :azurite }],
+    released: 7,
+    washed_out: 4,
+  }
+}
+
+test "a slab is assembled from its parts" {
+  slab = Slab.assemble(sample_parts()) else panic("it was refused")
+  expect slab.growth.deposit_count == 2 and slab.cells.get(middle.moved(1, 1)) == :grown(1)
+  expect slab.ground(middle.moved(0, 1)) == :sealed and slab.pores.get(middle) == true
+}
+
+test "parts that break any law are refused" {
+  var parts = sample_parts()
+  match each(0..=17) {
+    0 => parts.grains[1].parent = 1
+    1 => parts.grains[1].parent = 9
+    2 => parts.grains[1].speck = 1
+    3 => parts.grains[1].mineral = :azurite
+    4 => parts.grains[1].at = middle.moved(2, 0)
+    5 => parts.grains[1].at = middle.moved(0, 1)
+    6 => parts.grains[1].at = parts.grains[2].at
+    7 => parts.grains.push(Grain {
+      at: middle.moved(-4, 0),
+      mineral: :rust,
+      parent: none,
+      speck: 0,
+    })
+    8 => parts.grains.push(Grain { at: middle.moved(8, 0), mineral: :rust, parent: none, speck: 3 })
+    9 => parts.pores.set(middle, false)
+    10 => parts.pores.set(middle.moved(0, 0, 2), true)
+    11 => parts.pores = Grid.filled(Extent { width: 17, height: 16 }, false)
+    12 => parts.particles[0].at = middle.moved(0, 1)
+    13 => parts.particles[0].at = middle.moved(0, 8)
+    14 => parts.released += 1
+    15 => parts.particles.clear()
+    16 => (parts.released, parts.washed_out) = (2, -1)
+    else => parts.released = Int.min_value()
+  }
+
+  expect Slab.assemble(parts) is none
+}
