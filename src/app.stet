@@ -4,6 +4,7 @@ import ./dials { Dial, Dials, Heading }
 import ./dots { Block }
 import ./face { Face, Seam }
 import ./grid { Extent, Layer, Spot, all_layers }
+import ./history { History, Move }
 import ./mineral { Mineral }
 import ./scenes { Scene }
 import ./seep
@@ -21,6 +22,7 @@ pub type Dialog = help | new_slab | quit
 
 pub type App {
   pub readonly slab: Slab,
+  pub readonly history: History,
   pub readonly dials: Dials,
   pub readonly cursor: Block,
   pub readonly layer: Layer = scenes.showcase,
@@ -28,24 +30,27 @@ pub type App {
   // The face that's on show, while the slab is split.
   pub readonly face: Face? = none,
   pub readonly pen: Pen? = none,
+  pub readonly is_paused: Bool = false,
   pub dialog: Dialog? = none,
   pub mineral: Mineral = :manganese,
   pub cuts_all_layers: Bool = true,
   pub notice: Text = "",
-  pub is_paused: Bool = false,
   pub shows_seepage: Bool = true,
   // Where the crack that's being scratched has got to.
   scratch_tip: Point? = none,
+  // Whether the pen has changed the slab since it was put down.
+  has_stroke_begun: Bool = false,
   rng: Rng,
 }
-  // Nothing that the player does damages what has grown, short of throwing the slab away.
-  claim every method except [restart] { keeps_growth(old @slab, @slab) }
+  // Nothing that the player does damages what has grown, short of throwing the slab away or
+  // looking at another moment.
+  claim every method except [restart, travel] { keeps_growth(old @slab, @slab) }
 
   // Only the drill changes pores.
-  claim every method except [restart, drill] { @slab.pores == old @slab.pores }
+  claim every method except [restart, travel, drill] { @slab.pores == old @slab.pores }
 
   // Only the sealing and mending pens change seals.
-  claim every method except [restart, toggle_pen, move_cursor, use_pen, fill_block, carve] {
+  claim every method except [restart, travel, toggle_pen, move_cursor, use_pen, fill_block, carve] {
     has_same_seals(old @slab, @slab)
   }
 
@@ -63,7 +68,8 @@ pub fn App.new(scene: Scene, extent: Extent, seed: u64) -> App {
   slab = scene.lay_out(extent, edit rng)
   last = dots.last_block(extent)
   cursor = Block { column: last.column / 2, row: last.row / 2 }
-  App { slab, dials: scene.dials(), cursor, rng }
+  history = History.new(slab, rng)
+  App { slab, history, dials: scene.dials(), cursor, rng }
 }
 
 // Throws the slab away, and starts again with one of the same size.
@@ -81,7 +87,28 @@ pub fn App.is_growing(self) -> Bool {
   not @is_paused and @face is none and @dialog is none and not @is_dry()
 }
 
+// Unpausing goes on from the moment that's on show.
+pub fn App.toggle_pause(edit self) {
+  if @is_paused { @history.go_on() }
+  @is_paused = not @is_paused
+}
+
+// Shows another moment, if there is one that way.
+pub fn App.travel(edit self, move: Move) {
+  @lift_pen()
+  @is_paused = true
+  if not @history.travel(move, @slab, @rng) { return }
+  (@slab, @rng) = @history.moments[@history.shown].restore() else panic("a moment keeps the laws")
+}
+
+// Call this just before a tool changes the slab. A pen's whole stroke is one use of it.
+fn App.begin_change(edit self, is_by_pen: Bool = false) {
+  if not (is_by_pen and @has_stroke_begun) { @history.keep(@slab, @rng) }
+  if is_by_pen { @has_stroke_begun = true }
+}
+
 pub fn App.tick(edit self) {
+  require not @is_paused
   claim seep.has_aged(old @slab, @slab) and seep.has_kept_out(old @slab, @slab)
 
   // A frame's work is bounded, both for the particles that are here and for those to come.
@@ -144,7 +171,9 @@ pub fn App.toggle_pen(edit self, pen: Pen) {
   @use_pen(@cursor)
 }
 
-pub fn App.lift_pen(edit self) { (@pen, @scratch_tip) = (none, none) }
+pub fn App.lift_pen(edit self) {
+  (@pen, @scratch_tip, @has_stroke_begun) = (none, none, false)
+}
 
 // `previous` is where the cursor has come from, or where it is if the pen has just been put down.
 fn App.use_pen(edit self, previous: Block) {
@@ -174,7 +203,7 @@ fn App.scratch(edit self, previous: Block) {
   to = Point { x: target.x, y: target.y }
   area = previous.area_to(@cursor)
   spots = tools.plan_scratch(@slab, @scratch_tip else to, to, area, @cut_layers(), edit rng)
-  if @carve(spots, :crack(@mineral)) { @rng = rng }
+  if @carve(spots, :crack(@mineral), is_by_pen: true) { @rng = rng }
   @scratch_tip = to
 }
 
@@ -190,14 +219,15 @@ fn App.fill_block(edit self, ground: Ground) {
     spots.extend(@cursor.spots(layer))
   }
 
-  _ = @carve(spots, ground)
+  _ = @carve(spots, ground, is_by_pen: true)
 }
 
 // Returns whether that changed the slab.
-fn App.carve(edit self, spots: [Spot], ground: Ground) -> Bool {
+fn App.carve(edit self, spots: [Spot], ground: Ground, is_by_pen: Bool = false) -> Bool {
   claim tools.has_carved(old @slab, @slab, spots, ground)
 
   if not tools.would_change(@slab, spots, ground) { return false }
+  @begin_change(is_by_pen)
   tools.carve_all(edit @slab, spots, ground)
   true
 }
@@ -214,7 +244,10 @@ fn App.cut_layers(self) -> List<Layer> {
 
 pub fn App.plant(edit self) {
   for at in @cursor.spots(@layer) {
-    if @slab.plant(at, @mineral) { return }
+    if @slab.ground(at) != :stone { continue }
+    @begin_change()
+    _ = @slab.plant(at, @mineral)
+    return
   }
 
   @notice = "A speck needs plain stone."
@@ -223,9 +256,10 @@ pub fn App.plant(edit self) {
 // Opens a pore through the whole slab, or else from this layer to those next to it.
 pub fn App.drill(edit self) {
   corner = @cursor.corner()
-  for layer in @cut_layers() {
-    @slab.drill(corner.in_layer(layer - 1))
-    @slab.drill(corner.in_layer(layer))
+  tops = @cut_layers().flat_map(layer => [corner.in_layer(layer - 1), corner.in_layer(layer)])
+  if tops.any(at => @slab.can_drill(at)) {
+    @begin_change()
+    for at in tops { @slab.drill(at) }
   }
 
   @notice = "Drilled a pore."

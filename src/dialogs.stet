@@ -30,7 +30,12 @@ const split_keys: [(Str, Str)] = [
   ("Enter, Esc", "close the slab"),
 ]
 
-const common_keys: [(Str, Str)] = [("n", "start a new slab"), ("q", "quit")]
+const common_keys: [(Str, Str)] = [
+  ("u, r", "go back or forward one moment"),
+  ("U, R", "go to the first moment or the last"),
+  ("n", "start a new slab"),
+  ("q", "quit"),
+]
 
 pub fn show(edit app: App) {
   claim if old app.dialog != :new_slab { app.slab == old app.slab and App.restart never called }

@@ -315,6 +315,11 @@ pub fn Slab.plant(edit self, at: Spot, mineral: Mineral) -> Bool {
   true
 }
 
+// Returns whether drilling here would make a new pore.
+pub fn Slab.can_drill(self, at: Spot) -> Bool {
+  @pores.get(at) == false and at.layer < grid.layer_count - 1
+}
+
 // Joins this spot to the one below it, if both are in the slab.
 pub fn Slab.drill(edit self, at: Spot) {
   claim every other: Spot {

@@ -33,8 +33,8 @@ fn side_to_fit(room: Int) -> Side { room.clamp(min_side, max_side) }
 
 // This runs again after every key or timer, so change the state only inside a handler.
 pub fn show(edit app: App) {
-  // No key or timer damages growth, except by starting a new slab.
-  claim keeps_growth(old app.slab, app.slab) or App.restart called
+  // No key or timer damages growth, except by starting a new slab or showing another moment.
+  claim keeps_growth(old app.slab, app.slab) or App.restart called or App.travel called
 
   if app.is_growing() and ui.every("seep", tick) { app.tick() }
   ui.intercept_keys(_ => {
@@ -51,6 +51,7 @@ pub fn show(edit app: App) {
   }
 
   cursor_keys(edit app)
+  moment_keys(edit app)
   if is_typed('n') { app.dialog = :new_slab }
   if is_typed('?') { app.dialog = :help }
   if is_typed('q') { app.dialog = :quit }
@@ -61,6 +62,7 @@ fn split_slab(app: App, face: Face) {
   ui.canvas((edit frame) => dots.draw_face(edit frame, app.slab, face, app.cursor))
   title = "The {face.half.name} half, split between layers {face.seam + 1} and {face.seam + 2}."
   footer(
+    app,
     [if app.notice.is_empty() { title } else { app.notice }],
     "s save  Tab other half  [ ] other seam  Enter close  ? all keys  q quit",
   )
@@ -89,7 +91,11 @@ fn workbench(app: App) {
     panel.show(app)
   })
 
-  footer(status(app), "c crack  p plant  f feed  Tab +/- dials  Enter split  ? all keys  q quit")
+  footer(
+    app,
+    status(app),
+    "c crack  p plant  f feed  Tab +/- dials  u back  Enter split  ? all keys  q quit",
+  )
 }
 
 fn status(app: App) -> List<Text> {
@@ -133,7 +139,8 @@ fn lineage_at_cursor(app: App) -> Text? {
 }
 
 // If the messages don't all fit on the status line, the last takes the place of the keys.
-fn footer(messages: [Text], keys: Str) {
+fn footer(app: App, status: [Text], keys: Str) {
+  messages = moment_warning(app) + status
   ui.with_size(height: :fixed(footer_rows), (columns, _) => {
     line = messages.join(" ")
     if messages.size > 1 and line.char_count() > columns {
@@ -144,6 +151,19 @@ fn footer(messages: [Text], keys: Str) {
       ui.label(keys, style: Style { dim: true })
     }
   })
+}
+
+fn moment_warning(app: App) -> List<Text> {
+  history = app.history
+  if history.is_at_last() { return [] }
+  ["Moment {history.shown + 1} of {history.moments.size}. Going on drops the later ones."]
+}
+
+fn moment_keys(edit app: App) {
+  if is_typed('u') { app.travel(:back) }
+  if is_typed('r') { app.travel(:forward) }
+  if is_typed('U') { app.travel(:first) }
+  if is_typed('R') { app.travel(:last) }
 }
 
 fn workbench_keys(edit app: App) {
@@ -169,7 +189,7 @@ fn workbench_keys(edit app: App) {
 
   if is_typed('[') { app.change_layer(-1) }
   if is_typed(']') { app.change_layer(1) }
-  if is_typed(' ') { app.is_paused = not app.is_paused }
+  if is_typed(' ') { app.toggle_pause() }
   if is_typed('w') { app.shows_seepage = not app.shows_seepage }
   if ui.is_pressed(:enter) { app.split() }
 }

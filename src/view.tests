@@ -393,7 +393,8 @@ fn Game.listed_keys(self) -> Text {
 test "? on a split slab lists just the keys that work there" {
   var game = Game.new(:blank)
   game.press("\r?")
-  expect game.listed_keys() == "s | Tab | [ ] | arrows, hjkl | Enter, Esc | n | q | Esc close"
+  expect game.listed_keys()
+    == "s | Tab | [ ] | arrows, hjkl | Enter, Esc | u, r | U, R | n | q | Esc close"
   expect game.screen.contains("other half") and not game.screen.contains("…")
 }
 
@@ -484,4 +485,120 @@ test "the same seed grows the same slab" {
   second.wait(60)
   expect first.reading("+ stuck") > 0
     and first.app.slab.growth.grains == second.app.slab.growth.grains
+}
+
+fn Game.specks(self) -> Int { @app.slab.growth.grains.size }
+
+fn Game.status_line(self) -> Text { @screen.lines()[22] }
+
+fn with_two_specks() -> Game {
+  var game = Game.new(:blank)
+  game.press(" plllp")
+  game
+}
+
+test "u goes back a moment at a time and stops at the first, and R comes back" {
+  var game = with_two_specks()
+  last = game.screen
+  game.press("u")
+  expect game.specks() == 1 and game.screen.count("⠁") == 1
+  expect game.status_line() == "Moment 2 of 3. Going on drops the later ones."
+  game.press("u")
+  expect game.specks() == 0 and game.status_line().starts_with("Moment 1 of 3")
+  first = game.screen
+  game.press("u")
+  expect game.screen == first
+  game.press("R")
+  expect game.specks() == 2 and game.screen == last and not last.contains("Moment")
+  game.press("Ur")
+  expect game.specks() == 1
+}
+
+test "looking around keeps the later moments, and a tool drops them" {
+  var game = with_two_specks()
+  game.press("u+")
+  expect game.status_line().starts_with("Moment 2 of 3") and game.screen.contains("grows moss")
+  game.press("][\r\rr")
+  expect game.specks() == 2 and game.app.dials.texture == 3
+
+  second = game.app.slab.growth.grains[1].at
+  game.press("ujjp")
+  branched = game.screen
+  game.press("r")
+  expect game.screen == branched and game.app.slab.ground(second) == :stone
+  game.press("u")
+  expect game.specks() == 1 and game.status_line().starts_with("Moment 2 of 3")
+}
+
+test "a whole stroke is one use of a tool, and a refusal is none" {
+  var game = Game.new(:blank)
+  game.press(" ")
+  var slabs = List<slab.Slab>()
+  for keys in ["cLLc", "JxHHx", "pJo"] {
+    slabs.push(game.app.slab)
+    game.press(keys)
+  }
+
+  for _, before in reverse slabs {
+    expect game.app.slab != before
+    game.press("u")
+    expect game.app.slab == before
+  }
+
+  expect game.status_line().starts_with("Moment 1 of 4")
+}
+
+test "a tool that changes nothing doesn't drop the later moments" {
+  var game = Game.new(:blank)
+  game.press(" ccloxxlpu")
+  before = game.app.history.moments
+  game.press(each("hp", "ho", "hxx", "hcc", "eLJe", "f", "F"))
+  expect game.app.history.moments == before and game.status_line().starts_with("Moment 4 of 5")
+}
+
+test "every tool keeps the moment before it" {
+  var game = Game.new(:ferns)
+  game.wait(3)
+  game.press("xxl5")
+  game.wait(3)
+  before = game.app.slab
+  game.press(each("cl", "xl", "ehh", "p", "o", "f", "F"))
+  expect game.app.slab != before
+  game.press("u")
+  expect game.app.slab == before
+}
+
+test "going back or forward pauses and lifts the pen, and leaves my other choices" {
+  var game = Game.new(:ferns)
+  game.wait(3)
+  game.press("5]+aJc")
+  before = game.app
+  game.press(each("u", "r", "U", "R"))
+  app = game.app
+  expect app.is_paused and app.pen is none and app.dials == before.dials and not app.cuts_all_layers
+  expect (app.cursor, app.layer, app.mineral) == (before.cursor, before.layer, before.mineral)
+}
+
+test "unpausing drops the later moments" {
+  var game = with_two_specks()
+  game.press("u R")
+  expect game.specks() == 1 and game.app.history.moments.size == 2
+}
+
+test "a split slab goes back too, and s saves the face that's shown" {
+  var game = Game.new(:blank, Extent { width: 16, height: 16 })
+  game.press("p")
+  earlier = game.app.slab
+  game.press("lp\ru")
+  expect game.status_line().starts_with("Moment 2 of 3") and game.screen.contains("The lower half")
+  game.press("s")
+  expect game.status_line().ends_with("the later ones. Saved pictures/fern-001.png")
+  expect Fs.files["pictures/fern-001.png"] == png.encode(picture.paint(earlier, Face { seam: 0 }))
+}
+
+test "a new slab has only its own moments" {
+  var game = with_two_specks()
+  game.press("un4")
+  game.press(each("U", "R"))
+  expect game.specks() == 0 and game.app.history.moments.size == 1
 }
