@@ -9,6 +9,7 @@ import ./mineral { Mineral }
 import ./scenes { Scene }
 import ./seep
 import ./slab { Ground, Slab, has_same_seals, keeps_growth }
+import ./stopwatch { Stopwatch }
 import ./tools { Point }
 
 // A pen that's down works on each block that the cursor passes.
@@ -36,6 +37,9 @@ pub type App {
   pub cuts_all_layers: Bool = true,
   pub notice: Text = "",
   pub shows_seepage: Bool = true,
+  pub stopwatch: Stopwatch = Stopwatch.new(),
+  // Whether anything has stuck in the second that the stopwatch is counting.
+  has_grown: Bool = false,
   // Where the crack that's being scratched has got to.
   scratch_tip: Point? = none,
   // Whether the pen has changed the slab since it was put down.
@@ -99,6 +103,7 @@ pub fn App.travel(edit self, move: Move) {
   @is_paused = true
   if not @history.travel(move, @slab, @rng) { return }
   (@slab, @rng) = @history.moments[@history.shown].restore() else panic("a moment keeps the laws")
+  (@stopwatch, @has_grown) = (Stopwatch.new(), false)
 }
 
 // Call this just before a tool changes the slab. A pen's whole stroke is one use of it.
@@ -117,7 +122,13 @@ pub fn App.tick(edit self) {
   }
 
   steps = @dials.steps_per_tick(@slab.extent(), @slab.particles.size)
+  stuck = @slab.growth.deposit_count
   seep.advance(edit @slab, @dials, edit @rng, steps)
+  if @slab.growth.deposit_count > stuck { @has_grown = true }
+  if @stopwatch.has_lapped() and @has_grown {
+    @history.keep(@slab, @rng)
+    @has_grown = false
+  }
 }
 
 // Looks one layer deeper or shallower, if there is one.

@@ -36,7 +36,9 @@ pub fn show(edit app: App) {
   // No key or timer damages growth, except by starting a new slab or showing another moment.
   claim keeps_growth(old app.slab, app.slab) or App.restart called or App.travel called
 
-  if app.is_growing() and ui.every("seep", tick) { app.tick() }
+  is_growing = app.is_growing()
+  app.stopwatch.set(ui.elapsed(), is_growing)  // It's harmless to repeat this.
+  if is_growing and ui.every("seep", tick) { app.tick() }
   ui.intercept_keys(_ => {
     app.notice.clear()
     false

@@ -602,3 +602,67 @@ test "a new slab has only its own moments" {
   game.press(each("U", "R"))
   expect game.specks() == 0 and game.app.history.moments.size == 1
 }
+
+test "a moment is kept after each second of running, however slow its frames are" {
+  frame_time = each(40ms, 250ms)
+  var game = Game.new(:ferns, Extent { width: 100, height: 48 })
+  game.press("\t\t\t\t\t{if frame_time > tick { "++++" } else { "+" }}")
+  var slabs: List<slab.Slab> = [game.app.slab]
+  for _ in 0..3 {
+    for _ in 0..1000 / frame_time.ms() {
+      game.session.advance(frame_time)
+      game.press("")
+    }
+
+    slabs.push(game.app.slab)
+  }
+
+  for index, kept in reverse slabs {
+    expect game.app.slab == kept and game.app.history.shown == index
+    game.press("u")
+  }
+}
+
+test "time that's paused, split or behind a dialog isn't part of a second" {
+  (stop, start) = each((" ", " "), ("\r", "\r"), ("?", "?"))
+  var game = Game.new(:ferns, Extent { width: 100, height: 48 })
+  game.press("\t\t\t\t\t++")
+  game.wait(20)
+  game.press(stop)
+  game.wait(30)
+  game.press(start)
+  game.wait(4)
+  expect game.reading("+ stuck") > 0 and game.app.history.moments.size == 1
+  game.wait(1)
+  expect game.app.history.moments.size == 2
+}
+
+test "no moment is kept for a second in which nothing stuck" {
+  var game = Game.new(:blank)
+  game.press("cLLc")
+  game.wait(60)
+  game.press("u")
+  expect game.status_line().starts_with("Moment 1 of 2")
+}
+
+fn Game.run_dry(edit self) {
+  while not @screen.contains("Nothing is seeping") { @wait(1) }
+}
+
+fn Game.counts(self) -> [Int; 4] {
+  [@reading("Released"), @reading("= wandering"), @reading("+ stuck"), @reading("+ washed out")]
+}
+
+test "from the first moment, a slab grows just as it did before" {
+  set_time_limit(120s)
+  var game = Game.new(:ferns)
+  game.run_dry()
+  (grown, counts) = (game.app.slab, game.counts())
+  game.press("\rs\rU")
+  expect game.counts() == [0, 0, 0, 0]
+  game.press(" ")
+  game.run_dry()
+  expect game.counts() == counts and game.app.slab == grown
+  game.press("\rs")
+  expect Fs.files["pictures/fern-002.png"] == Fs.files["pictures/fern-001.png"]
+}
