@@ -1,5 +1,6 @@
 // A whole slab and its luck, packed small. A snapshot needs no other to be restored, but it shares
 // its memory with earlier ones wherever they're alike.
+import bytes { Bytes }
 import random { Rng }
 import ./grid { Extent, Grid, Spot, layer_count }
 import ./growth { Grain }
@@ -13,6 +14,7 @@ const tile_size = layer_count * tile_side * tile_side
 
 const page_size = 1024
 
+// Saved slabs depend on this order, and on the sizes above.
 const grounds: [Ground; 9] = [
   :stone,
   :sealed,
@@ -28,7 +30,8 @@ const grounds: [Ground; 9] = [
 // Twice the position of a cell's ground in `grounds`, and one more if it has a pore.
 type Code = u8 where it < 18
 
-type Tile = [Code; tile_size]
+// An array of `Code` would say the same, but std/bytes isn't proved to read one back.
+type Tile = [u8; tile_size] where every code in it { code < 18 }
 
 // Where a particle or a grain is, and its mineral.
 data Mote { x: u16, y: u16, layer: u8, mineral: Mineral }
@@ -51,6 +54,8 @@ pub type Snapshot {
     and every number, page in pages {
       page.size == min(grain_count - number * page_size, page_size)
     }
+
+pub Snapshot is Bytes
 
 fn tiles_along(side: grid.Side) -> Size { side.ceil_div(tile_side) }
 
@@ -185,7 +190,7 @@ fn share<T: Copy + Equal + Owned>(
 }
 
 fn pack_tile(slab: Slab, column: Int, row: Int) -> Tile {
-  var tile: Tile = [0; tile_size]
+  var tile = [u8(0); tile_size]
   for index in 0..tile_size {
     at = Spot {
       x: column * tile_side + index % tile_side,

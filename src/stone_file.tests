@@ -1,0 +1,79 @@
+import ./grid { Extent, Grid, Spot }
+import ./scenes { Scene }
+import ./seep
+import ./slab { Parts }
+
+// It has growth, particles, cracks both open and choked, a seal and pores.
+fn sample() -> Opened {
+  var rng = random.new(1), slab = Scene.ferns.lay_out(Extent { width: 16, height: 16 }, edit rng)
+  seep.advance(edit slab, Dials { flow: 1 }, edit rng, 25)
+  slab.carve(Spot { x: 0, y: 8, layer: 2 }, :sealed)
+  expect slab.growth.deposit_count > 0 and slab.washed_out > 0 and not slab.particles.is_empty()
+  Opened { slab, rng, dials: Dials { texture: 9, heading: :left } }
+}
+
+fn sample_file() -> List<u8> {
+  saved = sample()
+  encode(saved.slab, saved.rng, saved.dials)
+}
+
+test "a file opens with the slab, the luck and the dials that were saved" (dials: Dials) {
+  saved = sample()
+  opened = decode(encode(saved.slab, saved.rng, dials))
+  expect opened.slab == saved.slab and opened.dials == dials
+  expect opened.rng.stand_in() == saved.rng.stand_in()
+}
+
+test "a file that's cut short anywhere, or has grown, is refused" {
+  file = sample_file()
+  for size in 0..file.size { expect decode(file[..size]) fails _ }
+  expect decode(file + [0]) fails :damaged
+}
+
+test "a file with any one byte changed is refused" {
+  var file = sample_file()
+  for at in 0..file.size {
+    file[at] ^= 1
+    expect decode(file) fails _
+    file[at] ^= 1
+  }
+}
+
+// Only a forger would mend the checksum.
+test "a forged file is refused, or else opens as a slab that can grow and be saved again" {
+  var body = copy unseal(sample_file()), rng = random.new(each(1..=4)), problems = Set<Problem>()
+  for _ in 0..300 {
+    at = rng.below(body.size)
+    was = replace(
+      edit body[at],
+      if rng.chance(0.5) { u8(rng.below(20)) } else { u8(rng.below(256)) },
+    )
+    forged = seal(body)
+    body[at] = was
+
+    var opened = decode(forged) catch problem {
+      problems.add(problem)
+      continue
+    }
+
+    seep.advance(edit opened.slab, opened.dials, edit opened.rng, 1)
+    expect decode(encode(opened.slab, opened.rng, opened.dials)).slab == opened.slab
+  }
+
+  expect problems == Set.of([Problem.damaged, :unlawful])
+}
+
+test "counts that add up, but would overflow, are refused" {
+  extent = Extent { width: 16, height: 16 }
+  parts = Parts {
+    ground: Grid.filled(extent, slab.Ground.stone),
+    pores: Grid.filled(extent, false),
+    grains: [],
+    particles: [],
+    released: Int.max_value(),
+    washed_out: Int.max_value(),
+  }
+
+  forged = Slab.assemble(parts) else panic("the counts add up")
+  expect decode(encode(forged, random.new(1), Dials {})) fails :unlawful
+}
