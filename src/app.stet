@@ -9,6 +9,7 @@ import ./mineral { Mineral }
 import ./scenes { Scene }
 import ./seep
 import ./slab { Ground, Slab, has_same_seals, keeps_growth }
+import ./stone_file
 import ./stopwatch { Stopwatch }
 import ./tools { Point }
 
@@ -81,6 +82,8 @@ pub fn App.restart(edit self, scene: Scene) {
   seed = @rng.next()
   self = App.new(scene, @slab.extent(), seed)
 }
+
+pub fn App.to_file(self) -> List<u8> { stone_file.encode(@slab, @rng, @dials) }
 
 // Returns whether there's nothing wandering, and nothing to come.
 pub fn App.is_dry(self) -> Bool {

@@ -1,6 +1,7 @@
 // The boxes that open over the slab.
 import extra/term_ui as ui
 import extra/tui { Run, Style }
+import ./album
 import ./app { App }
 import ./keys { is_digit_typed, is_typed }
 import ./scenes { Scene }
@@ -33,6 +34,7 @@ const split_keys: [(Str, Str)] = [
 const common_keys: [(Str, Str)] = [
   ("u, r", "go back or forward one moment"),
   ("U, R", "go to the first moment or the last"),
+  ("S", "save this slab, to go on with it by --open"),
   ("n", "start a new slab"),
   ("q", "quit"),
 ]
@@ -54,14 +56,21 @@ pub fn show(edit app: App) {
         if is_digit_typed(index + 1) { app.restart(scene) }
       }
 
+      saver(edit app)
       closer(edit app, "keep this one")
     })
-    :quit => ui.dialog("quit", "Quit? Only saved pictures are kept.", () => {
+    :quit => ui.dialog("quit", "Quit? Only what you've saved is kept.", () => {
       key_row("y", "quit")
       if is_typed('y') { ui.quit() }
+      saver(edit app)
       closer(edit app, "stay")
     })
   }
+}
+
+fn saver(edit app: App) {
+  key_row("S", "save this slab first")
+  if is_typed('S') { album.save_slab(edit app) }
 }
 
 fn closer(edit app: App, meaning: Str) {

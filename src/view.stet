@@ -54,6 +54,7 @@ pub fn show(edit app: App) {
 
   cursor_keys(edit app)
   moment_keys(edit app)
+  if is_typed('S') { album.save_slab(edit app) }
   if is_typed('n') { app.dialog = :new_slab }
   if is_typed('?') { app.dialog = :help }
   if is_typed('q') { app.dialog = :quit }
@@ -66,7 +67,7 @@ fn split_slab(app: App, face: Face) {
   footer(
     app,
     [if app.notice.is_empty() { title } else { app.notice }],
-    "s save  Tab other half  [ ] other seam  Enter close  ? all keys  q quit",
+    "s save picture  Tab other half  [ ] other seam  Enter close  ? all keys  q quit",
   )
 }
 
@@ -80,7 +81,10 @@ fn split_keys(edit app: App, face: Face) {
 
 // Returns what to tell the player.
 fn save_picture(app: App, face: Face) -> Text {
-  name = album.save(png.encode(picture.paint(app.slab, face))) catch e { return "Not saved: {e}" }
+  name = album.save_picture(png.encode(picture.paint(app.slab, face))) catch e {
+    return "Not saved: {e}"
+  }
+
   "Saved {name}"
 }
 

@@ -3,6 +3,7 @@ import system { FakeDisk }
 import ./face { Half }
 import ./scenes { Scene }
 import ./seep
+import ./stone_file
 import ./slab { Ground }
 
 const escape = "\x1b"
@@ -378,6 +379,7 @@ test "? lists every key on a small screen, and time stops behind it" {
   game.press("?")
   game.wait(3)
   expect game.screen.contains("plant a speck") and game.screen.contains("Esc close")
+  expect game.listed_keys().contains("| Enter | u, r | U, R | S | n | q |")
   expect not game.screen.contains("…") and game.app.slab.released == 0
   game.press(each(escape, "?"))
   expect game.app.dialog is none
@@ -394,7 +396,7 @@ test "? on a split slab lists just the keys that work there" {
   var game = Game.new(:blank)
   game.press("\r?")
   expect game.listed_keys()
-    == "s | Tab | [ ] | arrows, hjkl | Enter, Esc | u, r | U, R | n | q | Esc close"
+    == "s | Tab | [ ] | arrows, hjkl | Enter, Esc | u, r | U, R | S | n | q | Esc close"
   expect game.screen.contains("other half") and not game.screen.contains("…")
 }
 
@@ -665,4 +667,40 @@ test "from the first moment, a slab grows just as it did before" {
   expect game.counts() == counts and game.app.slab == grown
   game.press("\rs")
   expect Fs.files["pictures/fern-002.png"] == Fs.files["pictures/fern-001.png"]
+}
+
+fn saved_slab(number: Int) -> stone_file.Opened {
+  stone_file.decode(Fs.files["slabs/slab-00{number}.stone"])
+}
+
+test "S takes the lowest free number, and leaves the old files as they were" {
+  for name in ["001", "003"] { Fs.files["slabs/slab-{name}.stone"] = copy name.bytes }
+  var game = with_two_specks()
+  for number in [2, 4] {
+    game.press("S")
+    expect game.status_line() == "Saved slabs/slab-00{number}.stone"
+    expect saved_slab(number).slab == game.app.slab
+  }
+
+  expect Fs.files["slabs/slab-001.stone"] == "001" and Fs.files["slabs/slab-003.stone"] == "003"
+}
+
+test "if slabs is a plain file, S says why it didn't save, and play goes on" {
+  Fs.files["slabs"] = copy "mine".bytes
+  var game = Game.new(:blank)
+  game.press("S")
+  expect game.status_line().starts_with(`Not saved: "slabs"`) and Fs.files["slabs"] == "mine"
+  game.press("p")
+  expect game.specks() == 1
+}
+
+test "S saves the moment shown and my dials, even when split or asking, and drops nothing" {
+  var game = with_two_specks()
+  game.press("u+{each("", "\r")}{each("", "q", "n")}")
+  dialog = game.app.dialog
+  expect game.screen.contains("S save this slab first") == (dialog is not none)
+  game.press("S")
+  expect game.status_line().ends_with("Saved slabs/slab-001.stone") and Fs.files.size == 1
+  expect saved_slab(1).slab.growth.grains.size == 1 and saved_slab(1).dials.texture == 3
+  expect game.app.dialog == dialog and game.app.history.moments.size == 3
 }
