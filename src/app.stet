@@ -9,7 +9,7 @@ import ./mineral { Mineral }
 import ./scenes { Scene }
 import ./seep
 import ./slab { Ground, Slab, has_same_seals, keeps_growth }
-import ./stone_file
+import ./stone_file { Opened }
 import ./stopwatch { Stopwatch }
 import ./tools { Point }
 
@@ -71,10 +71,20 @@ spec fn stays_on_path(before: Slab, after: Slab, from: Block, to: Block) -> Bool
 pub fn App.new(scene: Scene, extent: Extent, seed: u64) -> App {
   var rng = random.new(seed)
   slab = scene.lay_out(extent, edit rng)
-  last = dots.last_block(extent)
+  App.start(slab, rng, scene.dials())
+}
+
+pub fn App.open(take file: Opened) -> App {
+  var app = App.start(take file.slab, file.rng, file.dials)
+  app.is_paused = true
+  app
+}
+
+fn App.start(take slab: Slab, rng: Rng, dials: Dials) -> App {
+  last = dots.last_block(slab.extent())
   cursor = Block { column: last.column / 2, row: last.row / 2 }
   history = History.new(slab, rng)
-  App { slab, history, dials: scene.dials(), cursor, rng }
+  App { slab, history, dials, cursor, rng }
 }
 
 // Throws the slab away, and starts again with one of the same size.

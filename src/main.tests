@@ -3,6 +3,7 @@ import sockets { FakeSignals }
 import system { FakeDisk, FakeEnv, FakeLog, FakeStdin, FakeStdout }
 import unix { FakeTerminal }
 import extra/tui
+import ./png
 
 with Env = FakeEnv.new(),
   Fs, Disk = FakeDisk.new(),
@@ -60,7 +61,7 @@ fn split_and_press(keys: Str) {
 }
 
 test "the options choose the scene, the sides and the seed" {
-  options = Options { scene: :moss, width: 40, height: 20, seed: 7 }
+  options = Options { scene: :moss, width: 40, height: 20, seed: 7, open: none }
   expect first_slab(options, (80, 24)).slab
     == App.new(:moss, Extent { width: 40, height: 20 }, 7).slab
   expect first_slab(Options { ..options, seed: 8 }, (80, 24)).slab
@@ -68,8 +69,8 @@ test "the options choose the scene, the sides and the seed" {
 }
 
 test "a side that isn't given fits the terminal" {
-  wide = Options { width: 400, height: none, seed: none }
-  tall = Options { width: none, height: 300, seed: none }
+  wide = Options { scene: none, width: 400, height: none, seed: none, open: none }
+  tall = Options { ..wide, width: none, height: 300 }
   expect first_slab(wide, (80, 24)).slab.extent() == Extent { width: 400, height: 88 }
   expect first_slab(tall, (80, 24)).slab.extent() == Extent { width: 110, height: 300 }
 }
@@ -93,4 +94,42 @@ test "a file where the folder should be is an error, and is left alone" {
   Fs.files["pictures"] = copy "mine".bytes
   split_and_press("s")
   expect last_screen().contains("Not saved") and Fs.files["pictures"] == "mine"
+}
+
+fn saved_moss() -> List<u8> {
+  var app = App.new(:moss, Extent { width: 40, height: 20 }, 1)
+  for _ in 0..3 { app.tick() }
+  app.to_file()
+}
+
+test "--open starts paused on the saved slab, and saving it again gives the same file" {
+  run_as_written()
+  Fs.files["mine.stone"] = saved_moss()
+  Env.arguments = ["--open", "mine.stone"]
+  Stdin.after(2s, "uSqy")
+  expect main() == 0 and last_screen().contains("paused")
+  expect Fs.files["slabs/slab-001.stone"] == Fs.files["mine.stone"]
+}
+
+test "--open refuses a bad file with one line, before it touches the terminal" {
+  good = saved_moss()
+  var changed = copy good
+  changed[good.size / 2] ^= 1
+  Fs.files["empty"] = []
+  Fs.files["picture"] = png.encode(png.Image { width: 1, height: 1, pixels: [1, 2, 3] })
+  Fs.files["short"] = copy good[..good.size - 1]
+  Fs.files["changed"] = changed
+  Fs.files["folder/slab"] = good
+  name = each("missing", "empty", "picture", "short", "changed", "folder")
+  Env.arguments = ["--open", name]
+  expect main() == 1 and Stdout.out.is_empty()
+  expect Log.lines.size == 1 and Log.lines[0].contains("can't open") and Log.lines[0].contains(name)
+}
+
+test "--open can't go with an option that describes a new slab" {
+  Fs.files["mine.stone"] = saved_moss()
+  (option, value) =
+    each(("--scene", "ferns"), ("--width", "40"), ("--height", "20"), ("--seed", "1"))
+  Env.arguments = ["--open", "mine.stone", option, value]
+  expect main() == 2 and Log.lines[0].contains("--open can't go with")
 }

@@ -655,7 +655,7 @@ fn Game.counts(self) -> [Int; 4] {
   [@reading("Released"), @reading("= wandering"), @reading("+ stuck"), @reading("+ washed out")]
 }
 
-test "from the first moment, a slab grows just as it did before" {
+test "from the first moment, or a saved one, a slab grows just as it did before" {
   set_time_limit(120s)
   var game = Game.new(:ferns)
   game.run_dry()
@@ -667,6 +667,21 @@ test "from the first moment, a slab grows just as it did before" {
   expect game.counts() == counts and game.app.slab == grown
   game.press("\rs")
   expect Fs.files["pictures/fern-002.png"] == Fs.files["pictures/fern-001.png"]
+
+  game.press("uuuuusS\r")
+  var later = Game { app: App.open(saved_slab(1)), session: ui.Session.new((140, 44)) }
+  later.press("")
+  expect later.screen.contains("paused") and later.app.dials == game.app.dials
+  expect later.counts() == game.counts() and later.counts()[2] < counts[2]
+  opening = later.screen
+  later.press("u")
+  expect later.screen == opening
+  later.press("\rs\r ")
+  expect Fs.files["pictures/fern-004.png"] == Fs.files["pictures/fern-003.png"]
+  later.run_dry()
+  later.press("\rs\r")
+  expect later.counts() == counts
+  expect Fs.files["pictures/fern-005.png"] == Fs.files["pictures/fern-001.png"]
 }
 
 fn saved_slab(number: Int) -> stone_file.Opened {
