@@ -9,11 +9,14 @@ pub fn save_picture(picture: [u8]) -> Text {
 
 // Saves the moment that's on show, and says how that went in the notice.
 pub fn save_slab(edit app: App) {
+  claim before App.mark_saved(_) { io.save_new returned _ }
+
   name = save_numbered("slabs", "slab", "stone", app.to_file()) catch e {
     app.notice = "Not saved: {e}"
     return
   }
 
+  app.mark_saved()
   app.notice = "Saved slabs/{name}"
 }
 

@@ -33,6 +33,8 @@ pub type App {
   pub readonly face: Face? = none,
   pub readonly pen: Pen? = none,
   pub readonly is_paused: Bool = false,
+  // Whether a tool has changed the slab since it was started, opened or last saved.
+  pub readonly has_unsaved_work: Bool = false,
   pub dialog: Dialog? = none,
   pub mineral: Mineral = :manganese,
   pub cuts_all_layers: Bool = true,
@@ -95,6 +97,8 @@ pub fn App.restart(edit self, scene: Scene) {
 
 pub fn App.to_file(self) -> List<u8> { stone_file.encode(@slab, @rng, @dials) }
 
+pub fn App.mark_saved(edit self) { @has_unsaved_work = false }
+
 // Returns whether there's nothing wandering, and nothing to come.
 pub fn App.is_dry(self) -> Bool {
   @slab.particles.is_empty() and (@dials.flow == 0 or seep.open_cracks(@slab).is_empty())
@@ -123,6 +127,7 @@ pub fn App.travel(edit self, move: Move) {
 fn App.begin_change(edit self, is_by_pen: Bool = false) {
   if not (is_by_pen and @has_stroke_begun) { @history.keep(@slab, @rng) }
   if is_by_pen { @has_stroke_begun = true }
+  @has_unsaved_work = true
 }
 
 pub fn App.tick(edit self) {

@@ -4,8 +4,10 @@
 import cli
 import io
 import screen_io { ScreenIo }
+import tasks
 import terminal
 import extra/term_ui as ui
+import ./album
 import ./app { App }
 import ./dialogs
 import ./grid { Extent, Side }
@@ -20,6 +22,9 @@ claim never uses files except [io.read, io.make_folders, io.save_new]
 claim never uses App.restart except [dialogs.show]
 claim never uses App.new except [first_slab, App.restart]
 claim never uses App.open except [first_slab]
+
+// Work counts as saved only once it has been.
+claim never uses App.mark_saved except [album.save_slab]
 
 // Grows mineral ferns in a slab of limestone. Press ? in it to see the keys.
 data Options {
@@ -50,15 +55,27 @@ fn first_slab(options: Options, terminal_size: (Int, Int), take opened: Opened? 
 
 // Takes over the terminal, runs the view until it ends, and then puts the terminal back.
 fn run_on_screen(options: Options, take opened: Opened?) -> ui.Ending {
+  var outcome: Text? = none
   (ending, received) = terminal.full_screen(time_to_stop, screen => with ScreenIo = screen.io() {
     var app = first_slab(options, screen.size(), opened.take())
 
     // `ui.run` would copy the whole slab twice for each frame.
-    ui.run_without_undo(
+    ended = ui.run_without_undo(
       ui.Options { uses_mouse: false, uses_alt: false },
       (edit provider) => with ui.View = edit provider { view.show(edit app) },
     )
+
+    // Keys are still raw here, so a second Ctrl-C can't cut the save short. A signal cancels this
+    // task.
+    if ended is :interrupted and not tasks.is_canceled() and app.has_unsaved_work {
+      album.save_slab(edit app)
+      outcome = app.notice
+    }
+
+    ended
   })
+
+  if outcome is some(line) { Console.print(line) }
 
   // If a signal stopped the program, it exits by that signal once main has returned.
   if received is some(signal) { Signals.exit_with_signal(signal) }

@@ -133,3 +133,57 @@ test "--open can't go with an option that describes a new slab" {
   Env.arguments = ["--open", "mine.stone", option, value]
   expect main() == 2 and Log.lines[0].contains("--open can't go with")
 }
+
+// Types these keys and then Ctrl-C, and returns what's printed once the terminal has been put back.
+fn interrupt_after(keys: Str, arguments: List<Text> = ["--scene", "blank"]) -> Text {
+  run_as_written()
+  Env.arguments = arguments
+  Stdin.after(2s, "{keys}\x03")
+  expect main() == 130 and Terminal.mode is :normal
+  (_, some(printed)) = Stdout.out.cut_bytes("\x1b[?1049l") else panic("the screen wasn't left")
+  var pane = tui.Pane.new(80, 24, 0)
+  _ = pane.push(printed)
+  pane.frame(0).text().trim()
+}
+
+test "Ctrl-C saves what a tool has changed, wherever I am, and says where" {
+  expect interrupt_after("p{each("", "\r", "q", "n", "?")}") == "Saved slabs/slab-001.stone"
+  expect stone_file.decode(Fs.files["slabs/slab-001.stone"]).slab.growth.grains.size == 1
+}
+
+test "Ctrl-C saves only if a tool has changed the slab since it was started or saved" {
+  (keys, saved_before, saves) = each(
+    ("pS", 1, false),
+    ("pSp", 1, true),
+    ("xSl", 1, true),
+    ("xSeeS", 2, false),
+    ("xxSp", 1, false),
+    ("pSu", 1, false),
+    ("pu", 0, true),
+    ("pn4", 0, false),
+    ("el+]fF", 0, false),
+    ("o", 0, true),
+  )
+
+  expect interrupt_after(keys).starts_with("Saved") == saves
+  expect Fs.files.size == saved_before + Int(saves)
+}
+
+test "Ctrl-C doesn't save a slab that I only watched" {
+  Fs.files["mine.stone"] = saved_moss()
+  arguments: List<Text> = each(["--scene", "ferns"], ["--open", "mine.stone"])
+  expect interrupt_after(" ", arguments) == "" and Fs.files.size == 1
+}
+
+test "Ctrl-C tries again after a save that failed, and says if it fails too" {
+  Fs.files["slabs"] = copy "mine".bytes
+  expect interrupt_after("pS").starts_with("Not saved") and Fs.files["slabs"] == "mine"
+}
+
+test "neither quitting nor a signal saves the slab" {
+  run_as_written()
+  Stdin.after(200ms, each("p", "pqy"))
+  Signals.after(400ms, :term)
+  _ = main()
+  expect Fs.files.is_empty() and not Stdout.out.contains("Not saved")
+}
