@@ -16,7 +16,7 @@ import ./stone_file { Opened }
 import ./view
 
 // No picture or slab replaces a file, because the only way to write one is `save_new`.
-claim never uses files except [io.read, io.make_folders, io.save_new]
+claim never uses files except [files.read, io.make_folders, io.save_new]
 
 // A slab is thrown away only from the dialog that asks about it.
 claim never uses App.restart except [dialogs.show]
@@ -86,10 +86,11 @@ fn main() -> u8 {
   options = cli.read<Options>("ferns") catch e { return cli.report(e) }
   var opened: Opened? = none
   if options.open is some(file) {
-    opened = stone_file.decode(io.read(file.path())) catch e {
+    opened = stone_file.read(file.path()) catch e {
       return match e {
         io.Error(reason) => io.report(1, "ferns: can't open {reason}")
-        stone_file.Problem(problem) => io.report(1, "ferns: can't open {file}: {problem.message}")
+        stone_file.Problem(problem) =>
+          io.report(1, "ferns: can't open {file.text()}: {problem.message}")
       }
     }
   }

@@ -1,6 +1,7 @@
 // The format of a saved slab: a signature, then a snapshot and the dials, then their CRC-32.
 import bytes { Bytes }
 import crc
+import io
 import random { Rng }
 import ./dials { Dials }
 import ./slab { Slab }
@@ -31,6 +32,14 @@ pub fn decode(file: [u8]) -> Opened {
   // No game could release so many, and counting on from near the largest Int would overflow.
   if Size.of(slab.released) is none { fail Problem.unlawful }
   Opened { slab, rng, dials: contents.dials }
+}
+
+// Looks at the signature first, so that a film or /dev/zero isn't read whole.
+pub fn read(path: Path) -> Opened {
+  var input = io.reader(path)
+  _ = input.fill(signature.size)
+  if not input.buffered().starts_with(signature) { fail Problem.not_a_slab }
+  decode(input.read_all())
 }
 
 // This is here for its claims: whatever is saved opens, as exactly what it was.

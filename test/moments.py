@@ -1,0 +1,59 @@
+#!/usr/bin/env python3
+"""Takes the largest slab in $PROGRAM back and forward through its moments, saves some, and opens
+one again. What each key did is read from the files that it saves.
+
+The gate's build isn't optimized, so it plants few specks. slow/moments.sh asks for over 200."""
+import fcntl
+import os
+import pty
+import select
+import struct
+import subprocess
+import sys
+import termios
+import time
+
+PROGRAM = os.environ["PROGRAM"]
+SPECKS = int(sys.argv[1]) if sys.argv[1:] else 3
+
+
+def play(arguments, keys):
+    """Types the keys, which have to end the program, and returns its status and its output."""
+    keyboard, terminal = pty.openpty()
+    fcntl.ioctl(terminal, termios.TIOCSWINSZ, struct.pack("4H", 24, 80, 0, 0))
+    program = subprocess.Popen([PROGRAM, *arguments], stdin=terminal, stdout=terminal)
+    os.close(terminal)
+    output, deadline = b"", time.monotonic() + 120
+    try:
+        while program.poll() is None or select.select([keyboard], [], [], 0)[0]:
+            assert time.monotonic() < deadline, "the program didn't end in time"
+            if keys and b"Released" in output:
+                keys = keys[os.write(keyboard, keys) :]
+            if select.select([keyboard], [], [], 0.1)[0]:
+                try:
+                    piece = os.read(keyboard, 1 << 16)
+                except OSError:  # On Linux, this is how a read says that the terminal was closed.
+                    piece = b""
+                if not piece:
+                    break
+                output += piece
+        return program.wait(), output
+    finally:
+        program.kill()
+
+
+def saved(number):
+    with open(f"slabs/slab-{number:03}.stone", "rb") as file:
+        return file.read()
+
+
+largest = ["--scene", "blank", "--width", "1024", "--height", "1024"]
+status, output = play(largest, b" S" + b"pl" * SPECKS + b"SpuSUSRuSjp\x03")
+assert status == 130 and b"Saved slabs/slab-006.stone" in output, (status, output[-200:])
+assert saved(1) == saved(4) != saved(2) == saved(3) == saved(5) != saved(6)
+
+assert play(["--open", "slabs/slab-006.stone"], b"uSqy")[0] == 0
+assert saved(7) == saved(6)
+
+endless = subprocess.run([PROGRAM, "--open", "/dev/zero"], capture_output=True, timeout=5)
+assert endless.returncode == 1 and endless.stderr.count(b"\n") == 1, endless
