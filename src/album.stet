@@ -9,6 +9,7 @@ pub fn save_picture(picture: [u8]) -> Text {
 
 // Saves the moment that's on show, and says how that went in the notice.
 pub fn save_slab(edit app: App) {
+  claim app.slab == old app.slab and app.history == old app.history
   claim before App.mark_saved(_) { io.save_new returned _ }
 
   name = save_numbered("slabs", "slab", "stone", app.to_file()) catch e {

@@ -4,11 +4,12 @@ import ./dials { Dial, Dials, Heading }
 import ./dots { Block }
 import ./face { Face, Seam }
 import ./grid { Extent, Layer, Spot, all_layers }
-import ./history { History, Move }
+import ./history { History, Move, has_kept, has_only_looked }
 import ./mineral { Mineral }
 import ./scenes { Scene }
 import ./seep
 import ./slab { Ground, Slab, has_same_seals, keeps_growth }
+import ./snapshot { holds_one_slab }
 import ./stone_file { Opened }
 import ./stopwatch { Stopwatch }
 import ./tools { Point }
@@ -61,6 +62,37 @@ pub type App {
     has_same_seals(old @slab, @slab)
   }
 
+  // While I look at a moment, the slab is exactly that moment's.
+  claim if @history.is_looking() {
+    @is_paused and not @has_stroke_begun and @history.is_showing(@slab, @rng)
+  }
+
+  // A moment is only ever made of a slab that I have.
+  claim every method except [restart] {
+    every moment in @history.moments {
+      (old @history).moments.has(moment)
+        or moment.holds(old @slab, old @rng)
+        or moment.holds(@slab, @rng)
+    }
+  }
+
+  // What doesn't change the slab doesn't touch its moments or its luck. What does is unsaved work,
+  // and the moment before it is kept, unless it's part of a stroke that had begun already.
+  claim every method except [restart, travel, toggle_pause, tick, begin_change] {
+    if @slab == old @slab {
+      @history == old @history and identical(@rng, old @rng)
+    } else {
+      @has_unsaved_work
+        and (@history.is_showing(old @slab, old @rng)
+          or (old @has_stroke_begun and @history == old @history))
+    }
+  }
+
+  // Only saving, or a new slab, clears unsaved work.
+  claim every method except [restart, mark_saved] {
+    if old @has_unsaved_work { @has_unsaved_work }
+  }
+
 // No cell has changed, except in the blocks from one place of the cursor to another.
 spec fn stays_on_path(before: Slab, after: Slab, from: Block, to: Block) -> Bool {
   every at: Spot {
@@ -70,6 +102,27 @@ spec fn stays_on_path(before: Slab, after: Slab, from: Block, to: Block) -> Bool
   }
 }
 
+// Part of a stroke has been drawn. It changes cells only to `ink`, so it can't undo its own work,
+// and only its first change keeps a moment.
+spec fn is_stroke(before: App, after: App, ink: Ground) -> Bool {
+  (was, now) = (before.slab.cells, after.slab.cells)
+  (every at: Spot { now.get(at) == was.get(at) or now.get(at) == :bare(ink) })
+    and if after.slab == before.slab {
+      after.history == before.history
+        and identical(after.rng, before.rng)
+        and after.has_stroke_begun == before.has_stroke_begun
+    } else {
+      (any at: Spot { now.get(at) != was.get(at) })
+        and after.has_stroke_begun
+        and after.has_unsaved_work
+        and if before.has_stroke_begun {
+          after.history == before.history
+        } else {
+          has_kept(before.history, after.history, before.slab, before.rng)
+        }
+    }
+}
+
 pub fn App.new(scene: Scene, extent: Extent, seed: u64) -> App {
   var rng = random.new(seed)
   slab = scene.lay_out(extent, edit rng)
@@ -77,6 +130,9 @@ pub fn App.new(scene: Scene, extent: Extent, seed: u64) -> App {
 }
 
 pub fn App.open(take file: Opened) -> App {
+  claim result.slab == old file.slab and identical(result.rng, old file.rng)
+  claim result.dials == old file.dials and result.is_paused and result.history.moments.size == 1
+
   var app = App.start(take file.slab, file.rng, file.dials)
   app.is_paused = true
   app
@@ -110,12 +166,30 @@ pub fn App.is_growing(self) -> Bool {
 
 // Unpausing goes on from the moment that's on show.
 pub fn App.toggle_pause(edit self) {
+  claim @slab == old @slab and identical(@rng, old @rng)
+  claim @history.moments.is_prefix_of(old @history.moments)
+  claim if not (old @history).is_at_last() { @history.is_showing(@slab, @rng) }
+
   if @is_paused { @history.go_on() }
   @is_paused = not @is_paused
 }
 
 // Shows another moment, if there is one that way.
 pub fn App.travel(edit self, move: Move) {
+  claim has_only_looked(old @history, @history, old @slab, old @rng)
+  claim @is_paused and @pen is none and @has_unsaved_work == old @has_unsaved_work
+  claim (@dials, @cursor, @layer, @mineral) == (old @dials, old @cursor, old @layer, old @mineral)
+
+  // It's the very slab that the moment was made of.
+  claim @history.is_showing(@slab, @rng)
+  claim every had: Slab {
+    every luck: Rng {
+      if @history.is_showing(had, luck) { @slab == had and identical(@rng, luck) }
+    }
+  } by {
+    holds_one_slab(@history.moments[@history.shown], @slab, @rng, had, luck)
+  }
+
   @lift_pen()
   @is_paused = true
   if not @history.travel(move, @slab, @rng) { return }
@@ -179,6 +253,8 @@ pub fn App.move_cursor(edit self, heading: Heading, blocks: Int) {
       or @cursor.column == old @cursor.column
     invariant (@cursor.row - old @cursor.row).sign() == heading.step.y
       or @cursor.row == old @cursor.row
+    invariant if @pen == :scratch { has_same_seals(old @slab, @slab) }
+    invariant is_stroke(old self, self, @ink())
 
     next = Block { column: @cursor.column + heading.step.x, row: @cursor.row + heading.step.y }
     if not (0 <= next.column <= last.column and 0 <= next.row <= last.row) { return }
@@ -207,6 +283,8 @@ pub fn App.lift_pen(edit self) {
 // `previous` is where the cursor has come from, or where it is if the pen has just been put down.
 fn App.use_pen(edit self, previous: Block) {
   claim stays_on_path(old @slab, @slab, previous, @cursor)
+  claim if @pen == :scratch { has_same_seals(old @slab, @slab) }
+  claim is_stroke(old self, self, @ink())
 
   pen = @pen else return
   match pen {
@@ -224,6 +302,7 @@ fn App.scratch(edit self, previous: Block) {
     @cut_layers(),
     @mineral,
   )
+  claim is_stroke(old self, self, :crack(@mineral))
 
   // Luck is part of a slab, so a scratch that changes no cell doesn't use any up.
   var rng = @rng
@@ -241,6 +320,8 @@ fn App.fill_block(edit self, ground: Ground) {
     if not @is_under_pen(at) { @slab.cells.get(at) == (old @slab).cells.get(at) }
   }
 
+  claim is_stroke(old self, self, ground)
+
   var spots = List<Spot>()
   for layer in @cut_layers() {
     invariant every at in spots { @is_under_pen(at) }
@@ -253,12 +334,21 @@ fn App.fill_block(edit self, ground: Ground) {
 
 // Returns whether that changed the slab.
 fn App.carve(edit self, spots: [Spot], ground: Ground, is_by_pen: Bool = false) -> Bool {
-  claim tools.has_carved(old @slab, @slab, spots, ground)
+  claim tools.has_carved(old @slab, @slab, spots, ground) and result == (@slab != old @slab)
+  claim if is_by_pen { is_stroke(old self, self, ground) }
 
   if not tools.would_change(@slab, spots, ground) { return false }
   @begin_change(is_by_pen)
   tools.carve_all(edit @slab, spots, ground)
   true
+}
+
+spec fn App.ink(self) -> Ground {
+  match @pen {
+    some(:scratch) => :crack(@mineral)
+    some(:seal) => :sealed
+    some(:mend) | none => :stone
+  }
 }
 
 spec fn App.is_under_pen(self, at: Spot) -> Bool {
@@ -288,7 +378,7 @@ pub fn App.drill(edit self) {
   tops = @cut_layers().flat_map(layer => [corner.in_layer(layer - 1), corner.in_layer(layer)])
   if tops.any(at => @slab.can_drill(at)) {
     @begin_change()
-    for at in tops { @slab.drill(at) }
+    tools.drill_all(edit @slab, tops)
   }
 
   @notice = "Drilled a pore."

@@ -33,6 +33,10 @@ pub fn History.is_at_last(self) -> Bool { @shown == @moments.size - 1 }
 // While this is true, the slab has to stay as the moment on show has it.
 pub fn History.is_looking(self) -> Bool { @ends_in_present or not @is_at_last() }
 
+pub spec fn History.is_showing(self, slab: Slab, rng: Rng) -> Bool {
+  @moments[@shown].holds(slab, rng)
+}
+
 // No moment has been lost, and nor has the present, which was `slab` unless it was there already.
 pub spec fn has_only_looked(before: History, after: History, slab: Slab, rng: Rng) -> Bool {
   if before.is_looking() {
@@ -92,10 +96,16 @@ pub fn History.go_on(edit self) {
   @ends_in_present = false
 }
 
+// The last moment is this slab's, and no other is new.
+pub spec fn has_kept(before: History, after: History, slab: Slab, rng: Rng) -> Bool {
+  not after.is_looking()
+    and after.is_showing(slab, rng)
+    and every index in 0..after.shown { before.moments.has(after.moments[index]) }
+}
+
 // Goes on from the moment on show, and keeps this one after it.
 pub fn History.keep(edit self, slab: Slab, rng: Rng) {
-  claim not @is_looking() and @moments[@shown].holds(slab, rng)
-  claim every kept in @moments[..@shown] { (old @moments).has(kept) }
+  claim has_kept(old self, self, slab, rng)
 
   // The latest 200 stay, in order, counting this one.
   spec earlier = (old @moments)[..(old self).count_going_on()]

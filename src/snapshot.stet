@@ -143,6 +143,19 @@ pub fn Snapshot.restore(self) -> (Slab, Rng)? {
   (restored, try Rng.from_stand_in(@luck))
 }
 
+pub proof fn holds_one_slab(snapshot: Snapshot, a: Slab, a_luck: Rng, b: Slab, b_luck: Rng) {
+  claim if snapshot.holds(a, a_luck) and snapshot.holds(b, b_luck) {
+    a == b and identical(a_luck, b_luck)
+  }
+
+  if snapshot.holds(a, a_luck) and snapshot.holds(b, b_luck) {
+    prove a.growth.grains == b.growth.grains
+    prove every at: Spot { a.cells.get(at) == b.cells.get(at) }
+    grid.same_everywhere(a.cells, b.cells)
+    grid.same_everywhere(a.pores, b.pores)
+  }
+}
+
 fn Snapshot.parts(self) -> Parts {
   claim every slab: Slab {
     every rng: Rng {

@@ -92,6 +92,13 @@ pub fn carve_all(edit slab: Slab, spots: [Spot], ground: Ground) {
   }
 }
 
+pub fn drill_all(edit slab: Slab, spots: [Spot]) {
+  claim slab.cells == old slab.cells and slab.growth == old slab.growth
+  claim every at in spots { not slab.can_drill(at) }
+
+  for at in spots { slab.drill(at) }
+}
+
 // Opens a jagged but unbroken crack from one point to another, within `area`. It doesn't cut seals
 // or growth.
 pub fn scratch(

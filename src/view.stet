@@ -166,6 +166,8 @@ fn moment_warning(app: App) -> List<Text> {
 }
 
 fn moment_keys(edit app: App) {
+  claim app.slab == old app.slab or App.travel called
+
   if is_typed('u') { app.travel(:back) }
   if is_typed('r') { app.travel(:forward) }
   if is_typed('U') { app.travel(:first) }
