@@ -1,7 +1,8 @@
 import ./grid { Extent, Grid, Spot }
+import ./mineral { Mineral }
 import ./scenes { Scene }
 import ./seep
-import ./slab { Parts }
+import ./slab { Ground, Parts }
 
 // It has growth, particles, cracks both open and choked, a seal and pores.
 fn sample() -> Opened {
@@ -66,7 +67,7 @@ test "a forged file is refused, or else opens as a slab that can grow and be sav
 test "counts that add up, but would overflow, are refused" {
   extent = Extent { width: 16, height: 16 }
   parts = Parts {
-    ground: Grid.filled(extent, slab.Ground.stone),
+    ground: Grid.filled(extent, Ground.stone),
     pores: Grid.filled(extent, false),
     grains: [],
     particles: [],
@@ -76,4 +77,22 @@ test "counts that add up, but would overflow, are refused" {
 
   forged = Slab.assemble(parts) else panic("the counts add up")
   expect decode(encode(forged, random.new(1), Dials {})) fails :unlawful
+}
+
+// The first release that could save wrote this, after ` HK+1ccl2ccl3ccl4ccl5ccl6cclxxJL]5poS` on
+// blank stone. Don't replace it: players have files like it.
+const first_file: [u8] = embed "golden/first.stone"
+
+test "a file from the first release still opens as it was" {
+  opened = decode(first_file)
+  slab = opened.slab
+  expect slab.extent() == Extent { width: 20, height: 20 } and opened.dials == Dials { texture: 3 }
+  cracks = seep.open_cracks(slab).filter(at => at.layer == 3).sorted_by(at => at.x)
+  expect cracks.filter_map(at => slab.ground(at))
+    == Mineral.all.map(mineral => Ground.crack(mineral))
+  expect slab.ground(Spot { x: 12, y: 3, layer: 0 }) == :sealed
+
+  corner = Spot { x: 18, y: 16, layer: 2 }
+  expect slab.growth.grains.map(grain => (grain.at, grain.mineral)) == [(corner, Mineral.azurite)]
+  expect slab.pores.get(corner) == true
 }
