@@ -33,8 +33,6 @@ pub fn Growth.of(take grains: List<Grain>) -> Growth? {
   claim if result is some(growth) { growth.grains == old grains }
 
   for id, grain in grains {
-    invariant every older in 0..id { is_rooted(grains, older) }
-
     if grain.parent is some(parent) {
       if parent >= id { return none }
       host = grains[parent]

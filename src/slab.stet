@@ -170,7 +170,6 @@ pub proof fn parts_decide(parts: Parts, a: Slab, b: Slab) {
   claim if parts.are_of(a) and parts.are_of(b) { a == b }
 
   if parts.are_of(a) and parts.are_of(b) {
-    prove every at: Spot { a.cells.get(at) == b.cells.get(at) }
     grid.same_everywhere(a.cells, b.cells)
     grid.same_everywhere(a.pores, b.pores)
   }
@@ -181,10 +180,6 @@ pub fn Slab.assemble(take parts: Parts) -> Slab? {
   claim if result is some(slab) { (old parts).are_of(slab) }
   claim every slab: Slab {
     if (old parts).are_of(slab) { result is not none }
-  }
-
-  prove every slab: Slab {
-    if parts.are_of(slab) { are_placed(parts.ground, parts.grains, slab.cells) }
   }
 
   Parts { ground, pores, grains, particles, released, washed_out } = take parts

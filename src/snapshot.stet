@@ -149,8 +149,6 @@ pub proof fn holds_one_slab(snapshot: Snapshot, a: Slab, a_luck: Rng, b: Slab, b
   }
 
   if snapshot.holds(a, a_luck) and snapshot.holds(b, b_luck) {
-    prove a.growth.grains == b.growth.grains
-    prove every at: Spot { a.cells.get(at) == b.cells.get(at) }
     grid.same_everywhere(a.cells, b.cells)
     grid.same_everywhere(a.pores, b.pores)
   }

@@ -85,11 +85,7 @@ pub fn would_change(slab: Slab, spots: [Spot], ground: Ground) -> Bool {
 pub fn carve_all(edit slab: Slab, spots: [Spot], ground: Ground) {
   claim has_carved(old slab, slab, spots, ground)
 
-  for done, at in spots {
-    invariant has_carved(old slab, slab, spots[..done], ground)
-
-    slab.carve(at, ground)
-  }
+  for at in spots { slab.carve(at, ground) }
 }
 
 pub fn drill_all(edit slab: Slab, spots: [Spot]) {
@@ -162,8 +158,6 @@ pub fn nearest_crack(slab: Slab, near: Spot) -> List<Spot> {
     invariant every spot in seen { slab.is_crack(spot) }
 
     for (x, y, layers) in neighbors {
-      invariant every spot in seen { slab.is_crack(spot) }
-
       next = at.moved(x, y, layers)
       if slab.is_crack(next) and not seen.has(next) {
         seen.add(next)
