@@ -88,6 +88,20 @@ pub type App {
     }
   }
 
+  // Only a pen's move can be part of such a stroke.
+  claim every method except [
+    restart,
+    travel,
+    tick,
+    move_cursor,
+    use_pen,
+    scratch,
+    fill_block,
+    carve,
+  ] {
+    if @slab != old @slab { @history.is_showing(old @slab, old @rng) }
+  }
+
   // Only saving, or a new slab, clears unsaved work.
   claim every method except [restart, mark_saved] {
     if old @has_unsaved_work { @has_unsaved_work }
@@ -268,6 +282,7 @@ pub fn App.toggle_pen(edit self, pen: Pen) {
   claim if old @pen == pen { @pen is none and @slab == old @slab } else { @pen == pen }
   claim if pen is :scratch { has_same_seals(old @slab, @slab) }
   claim stays_on_path(old @slab, @slab, old @cursor, old @cursor)
+  claim @has_stroke_begun == (@slab != old @slab)
 
   was_down = @pen == pen
   @lift_pen()
@@ -336,6 +351,7 @@ fn App.fill_block(edit self, ground: Ground) {
 fn App.carve(edit self, spots: [Spot], ground: Ground, is_by_pen: Bool = false) -> Bool {
   claim tools.has_carved(old @slab, @slab, spots, ground) and result == (@slab != old @slab)
   claim if is_by_pen { is_stroke(old self, self, ground) }
+  claim if result and not is_by_pen { @history.is_showing(old @slab, old @rng) }
 
   if not tools.would_change(@slab, spots, ground) { return false }
   @begin_change(is_by_pen)
