@@ -1,8 +1,7 @@
 # Notes
 
 ## Open questions
-- Should Ctrl-C on an earlier moment save the last one instead? Here it saves the moment shown, as `S` does, so the later ones are lost. And saving any moment counts as saving, so `puSR` and Ctrl-C writes no second file.
-- Should closing the terminal, or a signal, save as Ctrl-C does? Here they don't, and the slab is lost.
+- Should `d` dye part of a fern with a mineral of another family? The ticket makes no exception, but that would break rule 9: the branch would hang from growth that doesn't accept it, and a slab like that doesn't open. So here `d` refuses, and says why. A whole fern, dyed from its speck, takes any mineral. To allow more, rule 9 has to change.
 
 ## Rules that must always hold
 1. A particle sticks only beside existing growth that accepts its mineral.
@@ -14,6 +13,9 @@
 7. Only my tools change seals and pores. Passing time never does.
 8. Going back, going forward or opening what I saved gives exactly a slab that I had, never a mix of two.
 9. In every moment, and in any file that opens, each deposit traces to one speck through growth that accepts it, no particle is in sealed stone, and the counts add up.
+10. Dyeing changes nothing but the mineral of cells in that branch. Shapes, cracks, seals, pores, particles, counts and luck stay as they were.
+11. In a slab, nothing but `d` changes the mineral of what has grown.
+12. Going back to the moment before a dye gives exactly the slab that I had.
 
 ## Other rules that a player would notice
 - A particle is washed out when it steps off the slab's edge, when it's sealed over, or by a slow drain that speeds up once no crack is open.
@@ -25,6 +27,8 @@
 - Short cracks let in fewer particles than long ones, so they may not reach the flow dial's number.
 - A scratch is unbroken, even along the slab's edge or a wall, but doesn't cut a seal or growth. Sealing covers a crack. Mending leaves pores.
 - A speck is planted only in the layer that's in view, and isn't counted as a stuck particle.
+- The branch that `d` dyes is all the growth in the cursor's character, in the layer in view, and all that has grown from that, in any layer, whatever `a` says. The status line counts only the cells that changed. On a split slab `d` does nothing.
+- If any of the branch grew from something outside it that doesn't accept the mineral, none of it is dyed, even a speck in the same character. A fern that's dyed into another family accepts that family from then on.
 - The upper half is a mirror image. If the slab doesn't fit, either half opens at the cursor's place, and the arrows scroll it.
 - Time stops while the slab is split or a dialog is open. Once it's closed, the slab grows on.
 - At 80 by 24 and at 140 by 44, each scene but blank has 100 deposits after 4 seconds.
@@ -37,5 +41,5 @@
 - `u`, `r`, `U` and `R` pause and lift the pen, even at an end. Short of the last moment, the status line says which is shown, and only unpausing or a tool that changes the slab drops the later ones.
 - On the largest slab, with 200 moments, a step takes under a second and the program under 500 MB.
 - A picture takes the lowest free number, from pictures/fern-001.png, and so does a slab, from slabs/slab-001.stone. A slab's file has the moment shown and the dials, and no other moments.
-- `q` and `n` ask first, and `S` works while they do. Ctrl-C doesn't ask, but if a tool has changed the slab since it was started, opened or last saved, it saves as `S` does and prints the outcome. It exits with 130 either way.
+- `q` and `n` ask first, and `S` works while they do. Ctrl-C doesn't ask, but if a tool has changed the slab since it was started, opened or last saved, it saves the moment shown and prints the outcome. It exits with 130 either way. Saving a moment short of the last doesn't count as saving my work. Closing the terminal, or a signal, doesn't save.
 - `--open` starts paused, and can't go with `--scene`, `--width`, `--height` or `--seed` (exit status 2). A file that's unreadable, cut short, damaged or against the rules gets one line on standard error, and exit status 1.
