@@ -34,7 +34,7 @@ pub type App {
   pub readonly face: Face? = none,
   pub readonly pen: Pen? = none,
   pub readonly is_paused: Bool = false,
-  // Whether a tool has changed the slab since it was started, opened or last saved.
+  // Whether a tool has changed the slab since it was started, opened or saved at its last moment.
   pub readonly has_unsaved_work: Bool = false,
   pub dialog: Dialog? = none,
   pub mineral: Mineral = :manganese,
@@ -167,7 +167,12 @@ pub fn App.restart(edit self, scene: Scene) {
 
 pub fn App.to_file(self) -> List<u8> { stone_file.encode(@slab, @rng, @dials) }
 
-pub fn App.mark_saved(edit self) { @has_unsaved_work = false }
+// Call this once the moment on show has been saved. An earlier one lacks the work that came later.
+pub fn App.mark_saved(edit self) {
+  claim @has_unsaved_work == (old @has_unsaved_work and @history.shown < @history.moments.size - 1)
+
+  if @history.is_at_last() { @has_unsaved_work = false }
+}
 
 // Returns whether there's nothing wandering, and nothing to come.
 pub fn App.is_dry(self) -> Bool {

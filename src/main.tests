@@ -160,6 +160,10 @@ test "Ctrl-C saves only if a tool has changed the slab since it was started or s
     ("xxSp", 1, false),
     ("pSu", 1, false),
     ("pu", 0, true),
+    ("puS", 1, true),
+    ("puRS", 1, false),
+    ("puSRS", 2, false),
+    ("pSuSR", 2, false),
     ("pn4", 0, false),
     ("el+]fF", 0, false),
     ("o", 0, true),
@@ -167,6 +171,12 @@ test "Ctrl-C saves only if a tool has changed the slab since it was started or s
 
   expect interrupt_after(keys).starts_with("Saved") == saves
   expect Fs.files.size == saved_before + Int(saves)
+}
+
+test "saving an earlier moment doesn't count as saving my work" {
+  expect interrupt_after("pu{each("", "\r")}SR") == "Saved slabs/slab-002.stone"
+  expect stone_file.decode(Fs.files["slabs/slab-001.stone"]).slab.growth.grains.is_empty()
+  expect stone_file.decode(Fs.files["slabs/slab-002.stone"]).slab.growth.grains.size == 1
 }
 
 test "Ctrl-C doesn't save a slab that I only watched" {
