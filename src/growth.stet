@@ -89,6 +89,87 @@ pub fn Growth.lineage(self, id: Size) -> List<Size> {
   lineage
 }
 
+// The branch at some spots is the growth that's in them, and all that has grown from that.
+pub spec fn is_in_branch(grains: [Grain], spots: [Spot], id: Int) -> Bool {
+  grain = grains.get(id) else return false
+  spots.has(grain.at)
+    or (grain.parent is some(parent) and parent < id and is_in_branch(grains, spots, parent))
+}
+
+// Whatever the branch grew from accepts the mineral. A whole fern grew from nothing.
+pub spec fn takes_dye(grains: [Grain], spots: [Spot], mineral: Mineral) -> Bool {
+  every id, grain in grains {
+    if is_in_branch(grains, spots, id) and grain.parent is some(parent) {
+      is_in_branch(grains, spots, parent) or grains[parent].mineral.accepts(mineral)
+    }
+  }
+}
+
+// Each grain of the branch is now `mineral`, and nothing else has changed.
+pub spec fn has_dyed(before: [Grain], after: [Grain], spots: [Spot], mineral: Mineral) -> Bool {
+  after.size == before.size and every id, grain in before {
+    after[id] == if is_in_branch(before, spots, id) { Grain { ..grain, mineral } } else { grain }
+  }
+}
+
+// Returns, for each grain, whether it's in the branch at these spots.
+fn Growth.branch(self, spots: [Spot]) -> List<Bool> {
+  claim result.size == @grains.size
+  claim every id, is_in in result { is_in == is_in_branch(@grains, spots, id) }
+
+  var branch = List<Bool>()
+  for grain in @grains {
+    branch.push(spots.has(grain.at) or (grain.parent is some(parent) and branch[parent]))
+  }
+
+  branch
+}
+
+// `changes` counts the grains that aren't that mineral already.
+pub type Dyeing = no_growth | refused | changes(Size)
+
+// Returns what dyeing the branch at these spots would do.
+pub fn Growth.plan_dye(self, spots: [Spot], mineral: Mineral) -> Dyeing {
+  claim (result is :no_growth) == every grain in @grains { not spots.has(grain.at) }
+  claim (result is :refused) == not takes_dye(@grains, spots, mineral)
+  claim if result is :changes(count) {
+    count == range_list(0, @grains.size).count(id => {
+      is_in_branch(@grains, spots, id) and @grains[id].mineral != mineral
+    })
+  }
+
+  if not @grains.any(grain => spots.has(grain.at)) { return :no_growth }
+  branch = @branch(spots)
+  var count = 0
+  for id, grain in @grains {
+    if not branch[id] { continue }
+    if grain.parent is some(parent) and not branch[parent] {
+      if not @grains[parent].mineral.accepts(mineral) { return :refused }
+    }
+
+    if grain.mineral != mineral { count += 1 }
+  }
+
+  :changes(count)
+}
+
+// Dyes the branch at these spots, unless that would leave it on growth that doesn't accept it.
+pub fn Growth.dye(edit self, spots: [Spot], mineral: Mineral) {
+  claim if takes_dye(old @grains, spots, mineral) {
+    has_dyed(old @grains, @grains, spots, mineral)
+  } else {
+    self == old self
+  }
+
+  claim @deposit_count == old @deposit_count
+
+  if @plan_dye(spots, mineral) is :refused { return }
+  branch = @branch(spots)
+  for id, is_in in branch {
+    if is_in { @grains[id].mineral = mineral }
+  }
+}
+
 // Returns how many grains each one carries, counting itself.
 pub fn Growth.weights(self) -> List<Int> {
   var weights = List.filled(@grains.size, 1)

@@ -1,7 +1,7 @@
 // The slab, and the laws that hold in it. Other modules decide what to try, by chance or by a key,
 // and the methods here refuse whatever would break a law.
 import ./grid { Extent, Grid, Spot, are_beside }
-import ./growth { Grain, Growth }
+import ./growth { Grain, Growth, has_dyed, takes_dye }
 import ./mineral { Mineral }
 
 pub type Ground = stone | crack(Mineral) | dry_crack | sealed
@@ -71,22 +71,31 @@ pub type Slab {
   // Growth reaches another layer only through a pore.
   claim every grain in @growth.grains { has_way_to_parent(@pores, @growth.grains, grain) }
 
-  // Nothing removes or changes a grain.
-  claim every method { keeps_growth(old self, self) }
+  // Nothing removes a grain, and nothing changes one except that `dye` changes its mineral.
+  claim every method { keeps_shapes(old self, self) }
+  claim every method except [dye] { keeps_growth(old self, self) }
 
   // Only `carve` makes or removes a seal, and only `drill` makes a pore.
   claim every method except [carve] { has_same_seals(old self, self) }
   claim every method except [drill] { @pores == old @pores }
 
   // Only these change a cell, and each of them says which.
-  claim every method except [carve, plant, stick] {
-    @cells == old @cells and @growth == old @growth
-  }
+  claim every method except [carve, plant, stick] { @cells == old @cells }
+  claim every method except [carve, plant, stick, dye] { @growth == old @growth }
 
 pub spec fn keeps_growth(before: Slab, after: Slab) -> Bool {
   after.extent() == before.extent()
     and before.growth.grains.size <= after.growth.grains.size
     and every id, grain in before.growth.grains { after.growth.grains[id] == grain }
+}
+
+// The same, except that a grain may have another mineral.
+pub spec fn keeps_shapes(before: Slab, after: Slab) -> Bool {
+  after.extent() == before.extent()
+    and before.growth.grains.size <= after.growth.grains.size
+    and every id, grain in before.growth.grains {
+      Grain { ..after.growth.grains[id], mineral: grain.mineral } == grain
+    }
 }
 
 pub spec fn has_same_seals(before: Slab, after: Slab) -> Bool {
@@ -308,6 +317,24 @@ pub fn Slab.plant(edit self, at: Spot, mineral: Mineral) -> Bool {
   @cells.set(at, :grown(@growth.grains.size))
   @growth.add_speck(at, mineral)
   true
+}
+
+// The branch at these spots is now `mineral` if it takes that dye, and nothing else has changed.
+pub spec fn only_dyes(before: Slab, after: Slab, spots: [Spot], mineral: Mineral) -> Bool {
+  (after.cells, after.pores, after.particles) == (before.cells, before.pores, before.particles)
+    and (after.released, after.washed_out) == (before.released, before.washed_out)
+    and after.growth.deposit_count == before.growth.deposit_count
+    and if takes_dye(before.growth.grains, spots, mineral) {
+      has_dyed(before.growth.grains, after.growth.grains, spots, mineral)
+    } else {
+      after.growth == before.growth
+    }
+}
+
+pub fn Slab.dye(edit self, spots: [Spot], mineral: Mineral) {
+  claim only_dyes(old self, self, spots, mineral)
+
+  @growth.dye(spots, mineral)
 }
 
 // Returns whether drilling here would make a new pore.

@@ -115,6 +115,15 @@ test "a particle sticks only beside growth that accepts it" {
   expect slab.growth.lineage(3) == [3, 2] and slab.particles.is_empty()
 }
 
+test "dyed growth accepts its new family, and no longer its old one" {
+  (was, dye) = each((Mineral.azurite, Mineral.ochre), (Mineral.ochre, Mineral.azurite))
+  var slab = with_particle()
+  speck = middle.moved(1, 0)
+  expect slab.plant(speck, was)
+  slab.dye([speck], dye)
+  expect slab.stick(0, speck) == (dye == :ochre)
+}
+
 test "growth doesn't reach through the corner of a wall" {
   var slab = with_particle()
   corner = middle.moved(1, 1)
