@@ -8,7 +8,7 @@ import ./history { History, Move, has_kept, has_only_looked }
 import ./mineral { Mineral }
 import ./scenes { Scene }
 import ./seep
-import ./slab { Ground, Slab, has_same_seals, keeps_growth }
+import ./slab { Ground, Slab, has_same_seals, keeps_growth, keeps_shapes, only_dyes }
 import ./snapshot { holds_one_slab }
 import ./stone_file { Opened }
 import ./stopwatch { Stopwatch }
@@ -52,7 +52,10 @@ pub type App {
 }
   // Nothing that the player does damages what has grown, short of throwing the slab away or
   // looking at another moment.
-  claim every method except [restart, travel] { keeps_growth(old @slab, @slab) }
+  claim every method except [restart, travel] { keeps_shapes(old @slab, @slab) }
+
+  // Only dyeing changes the mineral of what has grown.
+  claim every method except [restart, travel, dye] { keeps_growth(old @slab, @slab) }
 
   // Only the drill changes pores.
   claim every method except [restart, travel, drill] { @slab.pores == old @slab.pores }
@@ -391,6 +394,26 @@ pub fn App.plant(edit self) {
   }
 
   @notice = "A speck needs plain stone."
+}
+
+// Dyes the branch under the cursor with the chosen mineral.
+pub fn App.dye(edit self) {
+  claim only_dyes(old @slab, @slab, (old @cursor).spots(old @layer), old @mineral)
+  claim identical(@rng, old @rng)
+
+  spots = @cursor.spots(@layer)
+  @notice = match @slab.growth.plan_dye(spots, @mineral) {
+    :no_growth => "Nothing to dye here."
+    :refused => "This grew from another family. Only a whole fern can be dyed {@mineral.name}."
+    :changes(count) => {
+      if count > 0 {
+        @begin_change()
+        @slab.dye(spots, @mineral)
+      }
+
+      "Dyed {count.with_noun("cell", "cells")} {@mineral.name}."
+    }
+  }
 }
 
 // Opens a pore through the whole slab, or else from this layer to those next to it.

@@ -11,6 +11,7 @@ const workbench_keys: [(Str, Str)] = [
   ("1 to 6", "choose a mineral; growth accepts its own family"),
   ("c", "scratch a crack of it as you move; Esc lifts the pen"),
   ("p", "plant a speck of it in this layer"),
+  ("d", "dye the branch under the cursor with it"),
   ("f, F", "feed it to the nearest crack, or to every crack"),
   ("x", "seal the stone as you move"),
   ("e", "mend cracks and seals as you move"),

@@ -167,10 +167,18 @@ test "Ctrl-C saves only if a tool has changed the slab since it was started or s
     ("pn4", 0, false),
     ("el+]fF", 0, false),
     ("o", 0, true),
+    ("pSd", 1, false),
+    ("pSl2d", 1, false),
   )
 
   expect interrupt_after(keys).starts_with("Saved") == saves
   expect Fs.files.size == saved_before + Int(saves)
+}
+
+test "a dye is unsaved work" {
+  expect interrupt_after("pS2d") == "Saved slabs/slab-002.stone"
+  grains = stone_file.decode(Fs.files["slabs/slab-002.stone"]).slab.growth.grains
+  expect grains.map(grain => grain.mineral.name) == ["rust"]
 }
 
 test "saving an earlier moment doesn't count as saving my work" {

@@ -13,7 +13,7 @@ import ./mineral { Mineral }
 import ./panel
 import ./picture
 import ./png
-import ./slab { keeps_growth }
+import ./slab { keeps_growth, keeps_shapes }
 
 const tick = 40ms
 const footer_rows = 2
@@ -34,7 +34,13 @@ fn side_to_fit(room: Int) -> Side { room.clamp(min_side, max_side) }
 // This runs again after every key or timer, so change the state only inside a handler.
 pub fn show(edit app: App) {
   // No key or timer damages growth, except by starting a new slab or showing another moment.
-  claim keeps_growth(old app.slab, app.slab) or App.restart called or App.travel called
+  claim keeps_shapes(old app.slab, app.slab) or App.restart called or App.travel called
+
+  // Nor does one change its mineral, except by dyeing.
+  claim keeps_growth(old app.slab, app.slab)
+    or App.restart called
+    or App.travel called
+    or App.dye called
 
   is_growing = app.is_growing()
   app.stopwatch.set(ui.elapsed(), is_growing)  // It's harmless to repeat this.
@@ -180,6 +186,7 @@ fn workbench_keys(edit app: App) {
   if is_typed('e') { app.toggle_pen(:mend) }
   if ui.is_pressed(:escape) { app.lift_pen() }
   if is_typed('p') { app.plant() }
+  if is_typed('d') { app.dye() }
   if is_typed('o') { app.drill() }
   if is_typed('a') { app.cuts_all_layers = not app.cuts_all_layers }
 
