@@ -84,6 +84,7 @@ type Action =
   | plant
   | drill
   | feed(Mineral)
+  | dye(Mineral)
   | pen(Pen)
   | stride(Heading)
   | travel(Move)
@@ -148,6 +149,10 @@ fn take_action(edit app: App, edit model: Model, action: Action) {
       app.mineral = mineral
       app.feed_nearest()
     }
+    :dye(mineral) => {
+      app.mineral = mineral
+      app.dye()
+    }
     :pen(pen) => {
       app.toggle_pen(pen)
       model.is_in_stroke = false
@@ -191,4 +196,48 @@ test "moments agree with a plain list of slabs" (actions: [Action; 30], seed: u8
     expect app.state() == moment
     app.travel(:forward)
   }
+}
+
+// The ticket's rule for dyeing, by following each grain back to its speck.
+fn plainly_dyed(app: App) -> slab.Parts {
+  growth = app.slab.growth
+  var grains = copy growth.grains
+  for id in 0..grains.size {
+    way_back = growth.lineage(id).map(other => growth.grains[other].at)
+    if way_back.any(at => at.layer == app.layer and dots.block_of(at) == app.cursor) {
+      grains[id].mineral = app.mineral
+    }
+  }
+
+  slab.Parts {
+    ground: grid.Grid.filled_by(extent, at => app.slab.ground(at) else :stone),
+    pores: app.slab.pores,
+    grains,
+    particles: app.slab.particles,
+    released: app.slab.released,
+    washed_out: app.slab.washed_out,
+  }
+}
+
+test "a dye agrees with a plain one, and is refused just when that slab would break a law" {
+  var app = App.new(:moss, extent, u64(each(1..=3))), rng = random.new(1), outcomes = Set<Text>()
+  for _ in 0..60 {
+    app.tick()
+    at = (rng.choice(app.slab.growth.grains) else panic("the scene has specks")).at
+    app.cursor = dots.block_of(at)
+    app.change_layer(at.layer - app.layer)
+    app.mineral = Mineral.all[rng.below(Mineral.all.size)]
+
+    before = app.state()
+    lawful = Slab.assemble(plainly_dyed(app))
+    app.dye()
+    expect app.state() == State { ..before, slab: lawful else before.slab }
+    expect stone_file.decode(app.to_file()).slab == app.slab
+
+    changed = app.slab.growth.grains.count(grain => not before.slab.growth.grains.has(grain))
+    expect app.notice.starts_with(if lawful is none { "This grew" } else { "Dyed {changed} cell" })
+    outcomes.add(if lawful is none { "refused" } else if changed > 1 { "many" } else { "few" })
+  }
+
+  expect outcomes.size == 3
 }
