@@ -38,12 +38,32 @@ data Mote { x: u16, y: u16, layer: u8, mineral: Mineral }
 
 data PackedGrain { mote: Mote, parent: u32?, speck: u32 }
 
+// All of a grain but its mineral.
+data Shape { x: u16, y: u16, layer: u8, parent: u32?, speck: u32 }
+
+// A branch has grains on most pages, so dyeing it changes most pages. Their shapes are kept apart
+// from their minerals, and so can still be shared.
+type Page { shapes: Frozen<List<Shape>>, minerals: Frozen<List<Mineral>> }
+  where shapes.size == minerals.size
+
+// In a file, a page is just a list of its grains.
+pub Page is StandIn {
+  fn stand_in(self) -> List<PackedGrain> { List.filled_by(@shapes.size, index => @grain(index)) }
+
+  fn from_stand_in(take grains: List<PackedGrain>) -> Page? {
+    Page {
+      shapes: Frozen.of(grains.map(grain => grain.shape())),
+      minerals: Frozen.of(grains.map(grain => grain.mote.mineral)),
+    }
+  }
+}
+
 // `tiles` go row by row. The grains are in `pages`, which are all full but the last.
 pub type Snapshot {
   extent: Extent,
   tiles: List<Frozen<Tile>>,
   grain_count: Size,
-  pages: List<Frozen<List<PackedGrain>>>,
+  pages: List<Page>,
   particles: List<Mote>,
   released: Int,
   washed_out: Int,
@@ -52,7 +72,7 @@ pub type Snapshot {
   where tiles.size == tiles_along(extent.width) * tiles_along(extent.height)
     and pages.size == grain_count.ceil_div(page_size)
     and every number, page in pages {
-      page.size == min(grain_count - number * page_size, page_size)
+      page.shapes.size == min(grain_count - number * page_size, page_size)
     }
 
 pub Snapshot is Bytes
@@ -103,7 +123,11 @@ pub fn Snapshot.of(slab: Slab, rng: Rng, earlier: [Snapshot] = []) -> Snapshot {
   pages = List.filled_by(grains.size.ceil_div(page_size), number => {
     first = number * page_size
     page = grains[first..min(first + page_size, grains.size)].map(pack_grain)
-    share(page, earlier, other => other.pages.get(number))
+    (shapes, minerals) = (page.map(grain => grain.shape()), page.map(grain => grain.mote.mineral))
+    Page {
+      shapes: share(shapes, earlier, other => other.pages.get(number)?.shapes),
+      minerals: share(minerals, earlier, other => other.pages.get(number)?.minerals),
+    }
   })
 
   Snapshot {
@@ -174,7 +198,14 @@ fn Snapshot.parts(self) -> Parts {
 fn Snapshot.packed_grain(self, id: Size) -> PackedGrain {
   require id < @grain_count
 
-  @pages[id / page_size][id % page_size]
+  @pages[id / page_size].grain(id % page_size)
+}
+
+fn Page.grain(self, index: Size) -> PackedGrain {
+  require index < @shapes.size
+
+  Shape { x, y, layer, parent, speck } = @shapes[index]
+  PackedGrain { mote: Mote { x, y, layer, mineral: @minerals[index] }, parent, speck }
 }
 
 fn Snapshot.code(self, at: Spot) -> Code {
@@ -232,6 +263,10 @@ fn pack_grain(grain: Grain) -> PackedGrain {
     parent: grain.parent.map(parent => u32(parent)),
     speck: u32(grain.speck),
   }
+}
+
+fn PackedGrain.shape(self) -> Shape {
+  Shape { x: @mote.x, y: @mote.y, layer: @mote.layer, parent: @parent, speck: @speck }
 }
 
 fn PackedGrain.unpack(self) -> Grain {

@@ -31,6 +31,20 @@ test "each snapshot of a growing slab comes back as it was, whatever it shares" 
   for index, (original, luck) in originals { expect_restored(snapshots[index], original, luck) }
 }
 
+test "snapshots that differ only by a dye each come back with their own minerals" {
+  var rng = random.new(1), slab = Scene.ferns.lay_out(Extent { width: 70, height: 50 }, edit rng)
+  seep.advance(edit slab, Dials { flow: 4 }, edit rng, 1050)
+  var snapshots = List<Snapshot>(), originals = List<Slab>()
+  for mineral in Mineral.all {
+    snapshots.push(Snapshot.of(slab, rng, snapshots))
+    originals.push(slab)
+    slab.dye([slab.growth.grains[5].at], mineral)
+  }
+
+  expect snapshots[0].pages.size > 1 and snapshots[1] != snapshots[2]
+  for index, original in originals { expect_restored(snapshots[index], original, rng) }
+}
+
 test "slabs that differ only in their luck aren't alike" {
   slab = Slab.new(Extent { width: 16, height: 16 })
   expect Snapshot.of(slab, random.new(1)) == Snapshot.of(slab, random.new(1))

@@ -96,3 +96,14 @@ test "a file from the first release still opens as it was" {
   expect slab.growth.grains.map(grain => (grain.at, grain.mineral)) == [(corner, Mineral.azurite)]
   expect slab.pores.get(corner) == true
 }
+
+// The same release wrote this, of `--scene moss --width 38 --height 38 --seed 1`. Its grains fill
+// more than a page.
+const grown_file: [u8] = embed "golden/grown.stone"
+
+test "a grown slab from the first release opens, and is saved again byte for byte" {
+  opened = decode(grown_file)
+  slab = opened.slab
+  expect (slab.released, slab.particles.size, slab.growth.deposit_count) == (16_878, 922, 1312)
+  expect encode(slab, opened.rng, opened.dials) == grown_file
+}
