@@ -15,6 +15,11 @@ pub data Block { column: Int, row: Int }
 pub fn Block.corner(self) -> Point { Point { x: @column * block_width, y: @row * block_height } }
 
 pub fn Block.spots(self, layer: Int) -> [Spot; 8] {
+  claim every at: Spot {
+    result.has(at)
+      == (at.layer == layer and 0 <= at.x - 2 * @column < 2 and 0 <= at.y - 4 * @row < 4)
+  }
+
   corner = @corner().in_layer(layer)
   var spots = [corner; 8]
   for dot, (x, y) in dot_offsets { spots[dot] = corner.moved(x, y) }

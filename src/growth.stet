@@ -91,6 +91,11 @@ pub fn Growth.lineage(self, id: Size) -> List<Size> {
 
 // The branch at some spots is the growth that's in them, and all that has grown from that.
 pub spec fn is_in_branch(grains: [Grain], spots: [Spot], id: Int) -> Bool {
+  decreases max(id, 0)
+  claim if result {
+    any grain in grains { spots.has(grain.at) }
+  }
+
   grain = grains.get(id) else return false
   spots.has(grain.at)
     or (grain.parent is some(parent) and parent < id and is_in_branch(grains, spots, parent))
@@ -136,6 +141,19 @@ pub fn Growth.plan_dye(self, spots: [Spot], mineral: Mineral) -> Dyeing {
     count == range_list(0, @grains.size).count(id => {
       is_in_branch(@grains, spots, id) and @grains[id].mineral != mineral
     })
+  }
+
+  claim if result is :changes(count) {
+    (count > 0) == any id, grain in @grains {
+      is_in_branch(@grains, spots, id) and grain.mineral != mineral
+    }
+  }
+
+  // Growth is never refused a mineral of its own family, and specks alone are never refused.
+  claim if result is :refused {
+    any grain in @grains {
+      spots.has(grain.at) and grain.parent is not none and grain.mineral.family != mineral.family
+    }
   }
 
   if not @grains.any(grain => spots.has(grain.at)) { return :no_growth }

@@ -36,7 +36,9 @@ pub fn show(edit app: App) {
   // No key or timer damages growth, except by starting a new slab or showing another moment.
   claim keeps_shapes(old app.slab, app.slab) or App.restart called or App.travel called
 
-  // Nor does one change its mineral, except by dyeing.
+  // Nor does one change its mineral, except for `d` on the workbench.
+  claim before App.dye(_) { last is_typed('d') returned true }
+  claim if old app.face is not none { App.dye never called }
   claim keeps_growth(old app.slab, app.slab)
     or App.restart called
     or App.travel called
