@@ -241,3 +241,21 @@ test "a dye agrees with a plain one, and is refused just when that slab would br
 
   expect outcomes.size == 3
 }
+
+test "the count of dyed cells has commas" {
+  var app = App.new(:blank, Extent { width: 1024, height: 16 }, 1)
+  var tip = Spot { x: 0, y: 0, layer: app.layer }
+  expect app.slab.plant(tip, :rust)
+  for _ in 0..1000 {
+    next = tip.moved(1, 0)
+    app.slab.carve(next, :crack(:rust))
+    app.slab.release(next)
+    app.slab.carve(next, :stone)
+    expect app.slab.stick(0, tip)
+    tip = next
+  }
+
+  app.cursor = Block { column: 0, row: 0 }
+  app.dye()
+  expect app.notice == "Dyed 1,001 cells manganese."
+}

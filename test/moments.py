@@ -1,6 +1,6 @@
 #!/usr/bin/env python3
 """Takes the largest slab in $PROGRAM back and forward through its moments, saves some, and opens
-one again. What each key did is read from the files that it saves.
+one again and dyes it. What each key did is read from the files that it saves.
 
 The gate's build isn't optimized, so it plants few specks. slow/moments.sh asks for over 200."""
 import fcntl
@@ -54,6 +54,10 @@ assert saved(1) == saved(4) != saved(2) == saved(3) == saved(5) != saved(6)
 
 assert play(["--open", "slabs/slab-006.stone"], b"uSqy")[0] == 0
 assert saved(7) == saved(6)
+
+# The first speck is where the cursor starts.
+assert play(["--open", "slabs/slab-006.stone"], b"2dSuSqy")[0] == 0
+assert saved(8) != saved(6) == saved(9)
 
 endless = subprocess.run([PROGRAM, "--open", "/dev/zero"], capture_output=True, timeout=5)
 assert endless.returncode == 1 and endless.stderr.count(b"\n") == 1, endless
