@@ -31,3 +31,38 @@ All of it was in the built program, through a terminal.
 - `--open` on a link, a slow pipe, a folder, odd names, and files that are empty, cut short or doubled. Options at and past their limits.
 - Terminals from 0 by 0 to 600 by 300.
 - The largest slab, grown five ways for 7 to 25 minutes each, with over 200 moments.
+
+## 2027-01-07, a second look, mostly at the older tools
+I found two small bugs. I saw no panic, no wrong count and no damaged slab. The program is as it was for the review above. All inputs are at 80 by 24.
+
+### Bug 1: `f` can feed another crack than the one under the cursor
+**Input:** on `--scene blank --seed 2`, press Space and type `4cLcjH5cLc`. That makes a crack of malachite and, in the row below, a separate one of azurite. The cursor is on the azurite one. Type `6f`.
+
+**The right answer** is that the azurite crack becomes erythrite. README.md says that `f` feeds "the nearest crack", and this one is in the cursor's own character.
+
+**What it did:** it said "The nearest crack now carries erythrite.", but fed the malachite crack in the row above. The one under the cursor stayed azurite. Of seeds 1 to 10, five kept the two cracks separate, and four of those fed the wrong one from somewhere along the lower crack.
+
+It also happens between cracks. On `--scene blank --seed 3`, Space and `4cLcjjjH5cLck6f` feeds the crack two rows above the cursor, and not the one in the row just below it.
+
+### Bug 2: on a split slab, an arrow can do nothing for 39 presses
+**Input:** on `--width 400 --height 300 --seed 1`, press Space, Enter, and `L` 20 times, which scrolls to the right edge. Then press the left arrow.
+
+**The right answer** is that the face scrolls back, since most of it is off the screen to the left. NOTES.md says "the arrows scroll it", and so does `?`.
+
+**What it did:** nothing on the screen changed until the 40th press, and a split slab shows no cursor to say why. From the bottom edge, the up arrow took 11 presses.
+
+### For the owner to decide
+1. **If Ctrl-C can't save, it quits anyway, and the work is lost.** With the current folder removed, or a limit on file size, `p` and Ctrl-C prints "Not saved: …" and exits with 130, as NOTES.md says. It could stay open, as it does when `S` fails.
+2. **Turning dials isn't unsaved work.** On `--seed 1`, I turned up the current and the speed, grew 2,668 cells, and pressed Ctrl-C. Nothing was saved. A slab that's shaped by its dials alone is hard to grow again.
+3. **The arrows move the hidden cursor while the slab is split,** even if it fits. On blank stone, `p`, Enter, `LL` and Enter leaves the cursor 10 characters from the speck.
+4. **The speed dial does nothing on the smallest slab.** At 16 by 16, speeds 0 and 9 each released 741 particles in 5 seconds. At 32 by 32 it works.
+5. **`o` says "Drilled a pore." when the pore was there already.** So after `oo`, one `u` removes the only pore.
+
+### What I tried
+All but the last were in the built program, through a terminal.
+- 30 games of 250 random keys on grown slabs with odd and narrow sizes. The file saved after each key agreed with a plain list of moments. Each game then took 1,500 more keys, with splitting, dials and unpausing, and its file opened and saved again byte for byte.
+- Slabs of each scene that were saved by the release before dyeing. They gave the same file and the same picture.
+- Four games saving into one folder at once, which left 84 different files for 84 saves. Saves that failed for their size left no partial file.
+- Holding a key on the largest slab, which lagged by half a second at most. Arrows queued behind a slow save, pasted text, function and control keys, Ctrl-C three times, and Ctrl-Z and `fg`.
+- Terminals with 256 colors, 16 and none, both halves of a picture by eye, and README.md's first fern at two sizes.
+- 100 deposits within 100 frames (4 seconds), in each scene, for 400 seeds at 80 by 24 and 150 at 140 by 44, through a caller that I didn't commit. All got there.
