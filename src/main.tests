@@ -187,6 +187,25 @@ test "saving an earlier moment doesn't count as saving my work" {
   expect stone_file.decode(Fs.files["slabs/slab-002.stone"]).slab.growth.grains.size == 1
 }
 
+// Returns how many specks each saved slab has, in the order of their names.
+fn saved_specks() -> List<Int> {
+  Fs.files.keys()
+    .sorted()
+    .map(name => Int(stone_file.decode(Fs.files[name]).slab.growth.grains.size))
+}
+
+const both_saved = "Saved slabs/slab-001.stone\nSaved slabs/slab-002.stone, the last moment"
+
+test "short of the last moment, Ctrl-C saves the moment shown and then the last" {
+  (keys, specks) = each(("pu", [0, 1]), ("pLpLpUr", [1, 3]))
+  expect interrupt_after(keys) == both_saved and saved_specks() == specks
+}
+
+test "Ctrl-C doesn't save the last moment twice" {
+  (keys, printed) = each(("puR", "Saved slabs/slab-001.stone"), ("pSu", ""))
+  expect interrupt_after(keys) == printed and saved_specks() == [1]
+}
+
 test "Ctrl-C doesn't save a slab that I only watched" {
   Fs.files["mine.stone"] = saved_moss()
   arguments: List<Text> = each(["--scene", "ferns"], ["--open", "mine.stone"])

@@ -720,6 +720,18 @@ test "S saves the moment shown and my dials, even when split or asking, and drop
   expect game.app.dialog == dialog and game.app.history.moments.size == 3
 }
 
+test "short of the last moment, the dialogs say that S leaves out the later ones" {
+  (keys, line) = each(
+    ("pu", "S save this moment, but not the later ones"),
+    ("p", "S save this slab first"),
+    ("puR", "S save this slab first"),
+  )
+
+  var game = Game.new(:blank)
+  game.press("{keys}{each("q", "n")}")
+  expect game.screen.contains(line)
+}
+
 test "d dyes a speck, and u and r go to either side of that" {
   var game = Game.new(:blank)
   game.press(" p")
