@@ -206,6 +206,75 @@ test "Ctrl-C doesn't save the last moment twice" {
   expect interrupt_after(keys) == printed and saved_specks() == [1]
 }
 
+table Action | keys: Str {
+  plant      | "pl"
+  back       | "u"
+  forward    | "r"
+  first      | "U"
+  last       | "R"
+  save       | "S"
+}
+
+// A game on blank stone in which each moment has one more speck than the one before, so that a
+// count of specks names a moment.
+type Model { shown: Int = 0, last: Int = 0, is_unsaved: Bool = false, files: List<Int> = [] }
+
+fn Model.after(actions: [Action]) -> Model {
+  var model = Model {}
+  for action in actions {
+    match action {
+      :plant =>
+        (model.shown, model.last, model.is_unsaved) = (model.shown + 1, model.shown + 1, true)
+      :back => model.shown = max(model.shown - 1, 0)
+      :forward => model.shown = min(model.shown + 1, model.last)
+      :first => model.shown = 0
+      :last => model.shown = model.last
+      :save => {
+        model.files.push(model.shown)
+        if model.shown == model.last { model.is_unsaved = false }
+      }
+    }
+  }
+
+  model
+}
+
+table Place | keys: Str {
+  workbench | ""
+  split     | "\r"
+  help      | "?"
+  new_slab  | "n"
+  quit      | "q"
+}
+
+const small_blank: List<Text> = ["--scene", "blank", "--width", "48", "--height", "16"]
+
+test "whatever I've done, Ctrl-C leaves my last moment in a file" (
+  actions: [Action; 8],
+  place: Place,
+) {
+  keys = actions.map(action => action.keys).join("") + place.keys
+  printed = interrupt_after(keys, small_blank)
+  model = Model.after(actions)
+  if model.is_unsaved { expect saved_specks().last() == model.last }
+
+  owed: List<Int> = if not model.is_unsaved {
+    []
+  } else if model.shown == model.last {
+    [model.shown]
+  } else {
+    [model.shown, model.last]
+  }
+
+  expect saved_specks() == model.files + owed
+  lines = List.filled_by(owed.size, index => {
+    number = model.files.size + index + 1
+    "Saved slabs/slab-{number.zero_pad(3)}.stone{["", ", the last moment"][index]}"
+  })
+
+  expect printed == lines.join("\n")
+}
+
 test "Ctrl-C doesn't save a slab that I only watched" {
   Fs.files["mine.stone"] = saved_moss()
   arguments: List<Text> = each(["--scene", "ferns"], ["--open", "mine.stone"])
