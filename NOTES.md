@@ -41,5 +41,5 @@
 - `u`, `r`, `U` and `R` pause and lift the pen, even at an end. Short of the last moment, the status line says which is shown, and only unpausing or a tool that changes the slab drops the later ones.
 - On the largest slab, with 200 moments, a step takes under a second and the program under 500 MB.
 - A picture takes the lowest free number, from pictures/fern-001.png, and so does a slab, from slabs/slab-001.stone. A slab's file has the moment shown and the dials, and no other moments.
-- `q` and `n` ask first, and `S` works while they do. Ctrl-C doesn't ask, but if a tool has changed the slab since it was started, opened or last saved, it saves the moment shown and prints the outcome. It exits with 130 either way. Saving a moment short of the last doesn't count as saving my work. Closing the terminal, or a signal, doesn't save.
+- `q` and `n` ask first, and `S` works while they do. Short of the last moment, they say that it doesn't save the later ones. Ctrl-C doesn't ask, but if a tool has changed the slab since it was started, opened or last saved, it saves the moment shown, and then the last moment if that's another, and prints a line for each. It exits with 130 either way. Saving a moment short of the last doesn't count as saving my work. Closing the terminal, or a signal, doesn't save.
 - `--open` starts paused, and can't go with `--scene`, `--width`, `--height` or `--seed` (exit status 2). A file that's unreadable, cut short, damaged or against the rules gets one line on standard error, and exit status 1.

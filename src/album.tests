@@ -2,6 +2,7 @@ import sim
 import system { FakeDisk }
 import tasks
 import ./grid { Extent }
+import ./history { Move }
 import ./stone_file
 
 fn disk_with_my_picture() -> FakeDisk {
@@ -72,4 +73,17 @@ test "a power cut leaves a whole slab or none, and keeps one that was said to be
   if app.notice.starts_with("Saved") or Fs.files.has("slabs/slab-001.stone") {
     expect Fs.files["slabs/slab-001.stone"] == app.to_file()
   }
+}
+
+test "the last moment's file is the same from any moment, and has the dials as they are now" {
+  var app = game(1)
+  app.plant()
+  for _ in 0..3 { app.tick() }
+  app.travel(each(Move.first, Move.back))
+  app.turn_dial(1)
+  shown = app.to_file()
+  expect save_work(app).size == 2
+  app.travel(:last)
+  expect Fs.files["slabs/slab-001.stone"] == shown
+  expect Fs.files["slabs/slab-002.stone"] == app.to_file() and app.to_file() != shown
 }

@@ -170,6 +170,12 @@ pub fn App.restart(edit self, scene: Scene) {
 
 pub fn App.to_file(self) -> List<u8> { stone_file.encode(@slab, @rng, @dials) }
 
+// Returns the file that `to_file` would give at the last moment, without going there.
+pub fn App.last_to_file(self) -> List<u8> {
+  if @history.is_at_last() { return @to_file() }
+  stone_file.encode_snapshot(@history.moments[@history.moments.size - 1], @dials)
+}
+
 // Call this once the moment on show has been saved. An earlier one lacks the work that came later.
 pub fn App.mark_saved(edit self) {
   claim @has_unsaved_work == (old @has_unsaved_work and @history.shown < @history.moments.size - 1)

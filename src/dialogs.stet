@@ -71,7 +71,11 @@ pub fn show(edit app: App) {
 }
 
 fn saver(edit app: App) {
-  key_row("S", "save this slab first")
+  is_at_last = app.history.is_at_last()
+  key_row(
+    "S",
+    if is_at_last { "save this slab first" } else { "save this moment, but not the later ones" },
+  )
   if is_typed('S') { album.save_slab(edit app) }
 }
 

@@ -55,7 +55,7 @@ fn first_slab(options: Options, terminal_size: (Int, Int), take opened: Opened? 
 
 // Takes over the terminal, runs the view until it ends, and then puts the terminal back.
 fn run_on_screen(options: Options, take opened: Opened?) -> ui.Ending {
-  var outcome: Text? = none
+  var outcome = List<Text>()
   (ending, received) = terminal.full_screen(time_to_stop, screen => with ScreenIo = screen.io() {
     var app = first_slab(options, screen.size(), opened.take())
 
@@ -67,15 +67,14 @@ fn run_on_screen(options: Options, take opened: Opened?) -> ui.Ending {
 
     // Keys are still raw here, so a second Ctrl-C can't cut the save short. A signal cancels this
     // task.
-    if ended is :interrupted and not tasks.is_canceled() and app.has_unsaved_work {
-      album.save_slab(edit app)
-      outcome = app.notice
+    if ended is :interrupted and not tasks.is_canceled() {
+      outcome = album.save_work(app) catch e { ["Not saved: {e}"] }
     }
 
     ended
   })
 
-  if outcome is some(line) { Console.print(line) }
+  for line in outcome { Console.print(line) }
 
   // If a signal stopped the program, it exits by that signal once main has returned.
   if received is some(signal) { Signals.exit_with_signal(signal) }

@@ -142,7 +142,7 @@ fn interrupt_after(keys: Str, arguments: List<Text> = ["--scene", "blank"]) -> T
   expect main() == 130 and Terminal.mode is :normal
   (_, some(printed)) = Stdout.out.cut_bytes("\x1b[?1049l") else panic("the screen wasn't left")
   var pane = tui.Pane.new(80, 24, 0)
-  _ = pane.push(printed)
+  _ = pane.push(printed.replace("\n", "\r\n"))  // as a terminal does once it isn't raw
   pane.frame(0).text().trim()
 }
 
@@ -153,26 +153,26 @@ test "Ctrl-C saves what a tool has changed, wherever I am, and says where" {
 
 test "Ctrl-C saves only if a tool has changed the slab since it was started or saved" {
   (keys, saved_before, saves) = each(
-    ("pS", 1, false),
-    ("pSp", 1, true),
-    ("xSl", 1, true),
-    ("xSeeS", 2, false),
-    ("xxSp", 1, false),
-    ("pSu", 1, false),
-    ("pu", 0, true),
-    ("puS", 1, true),
-    ("puRS", 1, false),
-    ("puSRS", 2, false),
-    ("pSuSR", 2, false),
-    ("pn4", 0, false),
-    ("el+]fF", 0, false),
-    ("o", 0, true),
-    ("pSd", 1, false),
-    ("pSl2d", 1, false),
+    ("pS", 1, 0),
+    ("pSp", 1, 1),
+    ("xSl", 1, 1),
+    ("xSeeS", 2, 0),
+    ("xxSp", 1, 0),
+    ("pSu", 1, 0),
+    ("pu", 0, 2),
+    ("puS", 1, 2),
+    ("puRS", 1, 0),
+    ("puSRS", 2, 0),
+    ("pSuSR", 2, 0),
+    ("pn4", 0, 0),
+    ("el+]fF", 0, 0),
+    ("o", 0, 1),
+    ("pSd", 1, 0),
+    ("pSl2d", 1, 0),
   )
 
-  expect interrupt_after(keys).starts_with("Saved") == saves
-  expect Fs.files.size == saved_before + Int(saves)
+  expect interrupt_after(keys).count("Saved") == saves
+  expect Fs.files.size == saved_before + saves
 }
 
 test "a dye is unsaved work" {

@@ -22,7 +22,11 @@ pub table Problem | message: LogLine {
 }
 
 pub fn encode(slab: Slab, rng: Rng, dials: Dials) -> List<u8> {
-  seal(bytes.encode(Contents { snapshot: Snapshot.of(slab, rng), dials }))
+  encode_snapshot(Snapshot.of(slab, rng), dials)
+}
+
+pub fn encode_snapshot(take snapshot: Snapshot, dials: Dials) -> List<u8> {
+  seal(bytes.encode(Contents { snapshot, dials }))
 }
 
 pub fn decode(file: [u8]) -> Opened {

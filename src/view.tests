@@ -713,7 +713,7 @@ test "S saves the moment shown and my dials, even when split or asking, and drop
   var game = with_two_specks()
   game.press("u+{each("", "\r")}{each("", "q", "n")}")
   dialog = game.app.dialog
-  expect game.screen.contains("S save this slab first") == (dialog is not none)
+  expect game.screen.contains("S save this moment, but not the later ones") == (dialog is not none)
   game.press("S")
   expect game.status_line().ends_with("Saved slabs/slab-001.stone") and Fs.files.size == 1
   expect saved_slab(1).slab.growth.grains.size == 1 and saved_slab(1).dials.texture == 3
