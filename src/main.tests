@@ -1,6 +1,7 @@
 // These tests run the real main on a fake terminal. Time is simulated, so waiting takes no time.
 import sockets { FakeSignals }
 import system { FakeDisk, FakeEnv, FakeLog, FakeStdin, FakeStdout }
+import tasks
 import unix { FakeTerminal }
 import extra/tui
 import ./png
@@ -139,7 +140,12 @@ fn interrupt_after(keys: Str, arguments: List<Text> = ["--scene", "blank"]) -> T
   run_as_written()
   Env.arguments = arguments
   Stdin.after(2s, "{keys}\x03")
-  expect main() == 130 and Terminal.mode is :normal
+  expect main() == 130
+  printed_at_exit()
+}
+
+fn printed_at_exit() -> Text {
+  expect Terminal.mode is :normal
   (_, some(printed)) = Stdout.out.cut_bytes("\x1b[?1049l") else panic("the screen wasn't left")
   var pane = tui.Pane.new(80, 24, 0)
   _ = pane.push(printed.replace("\n", "\r\n"))  // as a terminal does once it isn't raw
@@ -281,9 +287,51 @@ test "Ctrl-C doesn't save a slab that I only watched" {
   expect interrupt_after(" ", arguments) == "" and Fs.files.size == 1
 }
 
-test "Ctrl-C tries again after a save that failed, and says if it fails too" {
+// Types each of these in turn, a second apart, and calls `look` with its position between them.
+// Returns the exit code.
+fn play(turns: [Text], look: fn(Int), arguments: List<Text> = ["--scene", "blank"]) -> u8 {
+  run_as_written()
+  Env.arguments = arguments
+  for index, keys in turns { Stdin.after(1s * (index + 1), keys) }
+  (code, _) = tasks.all(
+    () => main(),
+    () => {
+      _ = tasks.sleep(500ms)
+      for index in 0..turns.size - 1 {
+        _ = tasks.sleep(1s)
+        look(index)
+      }
+    },
+  )
+
+  code
+}
+
+fn expect_refusal_to_quit() {
+  screen = last_screen()
+  expect Terminal.mode is not :normal and screen.contains("paused") and not screen.contains("Esc")
+  expect screen.contains(`Not saved: "slabs"`) and screen.contains("Press q to quit anyway.")
+}
+
+test "if Ctrl-C can't save, the game stays open, and each further Ctrl-C tries again" {
   Fs.files["slabs"] = copy "mine".bytes
-  expect interrupt_after("pS").starts_with("Not saved") and Fs.files["slabs"] == "mine"
+  code = play(["p{each("?", "S")}\x03", "\x03", "\x03"], turn => {
+    expect_refusal_to_quit()
+    expect Fs.files["slabs"] == "mine"
+    if turn == 1 { _ = Fs.files.swap_remove("slabs") }
+  })
+
+  expect code == 130 and printed_at_exit() == "Saved slabs/slab-001.stone" and saved_specks() == [1]
+}
+
+test "if Ctrl-C can't save, q and y still quit" {
+  Fs.files["slabs"] = copy "mine".bytes
+  expect play(["p?\x03", "qy"], _ => expect_refusal_to_quit()) == 0 and printed_at_exit() == ""
+}
+
+test "with nothing unsaved, Ctrl-C quits though it couldn't have saved" {
+  Fs.files["slabs"] = copy "mine".bytes
+  expect interrupt_after("") == ""
 }
 
 test "neither quitting nor a signal saves the slab" {
