@@ -334,6 +334,36 @@ test "with nothing unsaved, Ctrl-C quits though it couldn't have saved" {
   expect interrupt_after("") == ""
 }
 
+test "wherever the disk fails, Ctrl-C doesn't end the game until my last moment is in a file" {
+  actions: List<Action> = each([:plant], [:plant, :plant, :back])
+  (model, place, changes_that_work) = (Model.after(actions), each(Place.all), each(0..20))
+  keys = actions.map(action => action.keys).join("") + place.keys
+
+  // If it's still open, this saves the moment shown, the first and the last.
+  code = play([keys, "\x03", "SUSRSqy"], arguments: small_blank, turn => {
+    if turn == 0 {
+      Disk.failing_changes = [changes_that_work]
+    } else if Terminal.mode is not :normal {
+      screen = last_screen()
+      expect screen.contains("Not saved: ") and screen.contains("Press q to quit anyway.")
+      expect not screen.contains("Esc") and not screen.contains("…")
+      expect screen.contains("Moment 2 of 3.") == (model.shown < model.last)
+      if place is not :split { expect screen.contains("paused") }
+    }
+  })
+
+  expect saved_specks().last() == model.last
+  has_failed = Stdout.out.contains("Not saved")
+  expect code == if has_failed { 0 } else { 130 }
+  if has_failed {
+    expect saved_specks().last_items(3) == [model.shown, 0, model.last]
+  }
+
+  // The range of faults goes past the end of the last save.
+  if changes_that_work == 0 { expect has_failed }
+  if changes_that_work == 19 { expect not has_failed }
+}
+
 test "neither quitting nor a signal saves the slab" {
   run_as_written()
   Stdin.after(200ms, each("p", "pqy"))
