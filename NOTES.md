@@ -16,6 +16,7 @@
 10. Dyeing changes nothing but the mineral of cells in that branch. Shapes, cracks, seals, pores, particles, counts and luck stay as they were.
 11. In a slab, nothing but `d` changes the mineral of what has grown.
 12. Going back to the moment before a dye gives exactly the slab that I had.
+13. If I have unsaved work, Ctrl-C never ends the game until my last moment is in a file.
 
 ## Other rules that a player would notice
 - A particle is washed out when it steps off the slab's edge, when it's sealed over, or by a slow drain that speeds up once no crack is open.
@@ -41,5 +42,6 @@
 - `u`, `r`, `U` and `R` pause and lift the pen, even at an end. Short of the last moment, the status line says which is shown, and only unpausing or a tool that changes the slab drops the later ones.
 - On the largest slab, with 200 moments, a step takes under a second and the program under 500 MB.
 - A picture takes the lowest free number, from pictures/fern-001.png, and so does a slab, from slabs/slab-001.stone. A slab's file has the moment shown and the dials, and no other moments.
-- `q` and `n` ask first, and `S` works while they do. Short of the last moment, they say that it doesn't save the later ones. Ctrl-C doesn't ask, but if a tool has changed the slab since it was started, opened or last saved, it saves the moment shown, and then the last moment if that's another, and prints a line for each. It exits with 130 either way. Saving a moment short of the last doesn't count as saving my work. Closing the terminal, or a signal, doesn't save.
+- `q` and `n` ask first, and `S` works while they do. Short of the last moment, they say that it doesn't save the later ones. Ctrl-C doesn't ask, but if a tool has changed the slab since it was started, opened or last saved, it saves the moment shown, and then the last moment if that's another, and prints a line for each. Then it exits with 130. Saving a moment short of the last doesn't count as saving my work, and turning dials isn't work. Closing the terminal, or a signal, doesn't save.
+- If one of Ctrl-C's saves fails, it tries no more, and the game stays open: paused, at the same moment, with no dialog, and still split if it was. The screen gives the reason and "Press q to quit anyway." Each further Ctrl-C starts its saves afresh, even if the first of two had worked.
 - `--open` starts paused, and can't go with `--scene`, `--width`, `--height` or `--seed` (exit status 2). A file that's unreadable, cut short, damaged or against the rules gets one line on standard error, and exit status 1.

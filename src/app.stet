@@ -40,6 +40,10 @@ pub type App {
   pub mineral: Mineral = :manganese,
   pub cuts_all_layers: Bool = true,
   pub notice: Text = "",
+  // Whether the notice is the reason that Ctrl-C couldn't end the game.
+  pub readonly has_refused_to_quit: Bool = false,
+  // What to print once the terminal has been put back.
+  pub farewell: List<Text> = [],
   pub shows_seepage: Bool = true,
   pub stopwatch: Stopwatch = Stopwatch.new(),
   // Whether anything has stuck in the second that the stopwatch is counting.
@@ -182,6 +186,14 @@ pub fn App.mark_saved(edit self) {
 
   if @history.is_at_last() { @has_unsaved_work = false }
 }
+
+// Stays open after a Ctrl-C that couldn't save, and says why.
+pub fn App.refuse_to_quit(edit self, take reason: Text) {
+  (@is_paused, @dialog) = (true, none)
+  (@notice, @has_refused_to_quit) = (reason, true)
+}
+
+pub fn App.clear_notice(edit self) { (@notice, @has_refused_to_quit) = ("", false) }
 
 // Returns whether there's nothing wandering, and nothing to come.
 pub fn App.is_dry(self) -> Bool {

@@ -4,7 +4,6 @@
 import cli
 import io
 import screen_io { ScreenIo }
-import tasks
 import terminal
 import extra/term_ui as ui
 import ./album
@@ -55,7 +54,7 @@ fn first_slab(options: Options, terminal_size: (Int, Int), take opened: Opened? 
 
 // Takes over the terminal, runs the view until it ends, and then puts the terminal back.
 fn run_on_screen(options: Options, take opened: Opened?) -> ui.Ending {
-  var outcome = List<Text>()
+  var farewell = List<Text>()
   (ending, received) = terminal.full_screen(time_to_stop, screen => with ScreenIo = screen.io() {
     var app = first_slab(options, screen.size(), opened.take())
 
@@ -65,16 +64,11 @@ fn run_on_screen(options: Options, take opened: Opened?) -> ui.Ending {
       (edit provider) => with ui.View = edit provider { view.show(edit app) },
     )
 
-    // Keys are still raw here, so a second Ctrl-C can't cut the save short. A signal cancels this
-    // task.
-    if ended is :interrupted and not tasks.is_canceled() {
-      outcome = album.save_work(app) catch e { ["Not saved: {e}"] }
-    }
-
+    farewell = take app.farewell
     ended
   })
 
-  for line in outcome { Console.print(line) }
+  for line in farewell { Console.print(line) }
 
   // If a signal stopped the program, it exits by that signal once main has returned.
   if received is some(signal) { Signals.exit_with_signal(signal) }

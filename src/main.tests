@@ -353,8 +353,8 @@ test "wherever the disk fails, Ctrl-C doesn't end the game until my last moment 
   })
 
   expect saved_specks().last() == model.last
-  has_failed = Stdout.out.contains("Not saved")
-  expect code == if has_failed { 0 } else { 130 }
+  has_failed = code == 0  // Only a game that stayed open reads the q.
+  expect has_failed or code == 130
   if has_failed {
     expect saved_specks().last_items(3) == [model.shown, 0, model.last]
   }
@@ -362,6 +362,13 @@ test "wherever the disk fails, Ctrl-C doesn't end the game until my last moment 
   // The range of faults goes past the end of the last save.
   if changes_that_work == 0 { expect has_failed }
   if changes_that_work == 19 { expect not has_failed }
+}
+
+test "the end of input isn't Ctrl-C, and neither saves nor keeps the game open" {
+  run_as_written()
+  Stdin.stays_open = false
+  Stdin.after(200ms, "p")
+  expect main() == 130 and Fs.files.is_empty()
 }
 
 test "neither quitting nor a signal saves the slab" {

@@ -1,4 +1,5 @@
 // What the screen shows, and what each key does.
+import io
 import extra/term_ui as ui
 import extra/tui { Style }
 import ./album
@@ -47,9 +48,11 @@ pub fn show(edit app: App) {
   is_growing = app.is_growing()
   app.stopwatch.set(ui.elapsed(), is_growing)  // It's harmless to repeat this.
   if is_growing and ui.every("seep", tick) { app.tick() }
-  ui.intercept_keys(_ => {
-    app.notice.clear()
-    false
+
+  // A Ctrl-C that isn't taken here ends the game.
+  ui.intercept_keys(event => {
+    app.clear_notice()
+    event is :key(:char('c'), :ctrl) and not save_to_quit(edit app)
   })
 
   if app.face is some(face) {
@@ -67,6 +70,27 @@ pub fn show(edit app: App) {
   if is_typed('?') { app.dialog = :help }
   if is_typed('q') { app.dialog = :quit }
   dialogs.show(edit app)
+}
+
+// Returns whether the game may end.
+fn save_to_quit(edit app: App) -> Bool {
+  claim if result and old app.has_unsaved_work {
+    io.save_new(_, (old app).last_to_file()) returned _
+  }
+
+  claim if not old app.has_unsaved_work { result }
+  claim if not result {
+    app.is_paused and app.dialog is none and app.has_unsaved_work
+  }
+
+  claim app.slab == old app.slab and app.history == old app.history
+
+  app.farewell = album.save_work(app) catch e {
+    app.refuse_to_quit("Not saved: {e}")
+    return false
+  }
+
+  true
 }
 
 fn split_slab(app: App, face: Face) {
@@ -154,8 +178,9 @@ fn lineage_at_cursor(app: App) -> Text? {
 
 // If the messages don't all fit on the status line, the last takes the place of the keys.
 fn footer(app: App, status: [Text], keys: Str) {
-  messages = moment_warning(app) + status
   ui.with_size(height: :fixed(footer_rows), (columns, _) => {
+    var messages = moment_warning(app)
+    messages.extend(if app.has_refused_to_quit { refusal(app.notice, columns) } else { status })
     line = messages.join(" ")
     if messages.size > 1 and line.char_count() > columns {
       ui.label(messages[..messages.size - 1].join(" "))
@@ -165,6 +190,13 @@ fn footer(app: App, status: [Text], keys: Str) {
       ui.label(keys, style: Style { dim: true })
     }
   })
+}
+
+// A long reason needs a whole line, so then it's the last message.
+fn refusal(reason: Str, columns: Size) -> List<Text> {
+  way_out = "Press q to quit anyway."
+  both = "{reason}. {way_out}"
+  if both.char_count() <= columns { [both] } else { [way_out, reason] }
 }
 
 fn moment_warning(app: App) -> List<Text> {

@@ -709,6 +709,19 @@ test "if slabs is a plain file, S says why it didn't save, and play goes on" {
   expect game.specks() == 1
 }
 
+test "a Ctrl-C that can't save stops the growth, and its message lasts until the next key" {
+  Fs.files["slabs"] = copy "mine".bytes
+  var game = Game.new(:ferns)
+  game.wait(3)
+  game.press("p\x03")
+  before = game.app.slab
+  game.wait(3)
+  expect game.status_line() == `Not saved: "slabs": it isn't a folder. Press q to quit anyway.`
+  expect game.app.slab == before and not game.session.has_quit()
+  game.press("S")
+  expect game.status_line() == `Not saved: "slabs": it isn't a folder`
+}
+
 test "S saves the moment shown and my dials, even when split or asking, and drops nothing" {
   var game = with_two_specks()
   game.press("u+{each("", "\r")}{each("", "q", "n")}")
