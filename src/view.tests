@@ -226,6 +226,33 @@ test "f feeds a crack of the layer in view, and says if there's none" {
   expect game.count(:crack(:azurite)) == 1
 }
 
+// Scratches a malachite crack and an azurite one below it, and then feeds erythrite with f. Returns
+// what the upper and the lower one carry.
+fn feed_one_of_two_cracks(seed: u64, between: Str, before_feeding: Str) -> List<Ground?> {
+  var game = Game.of(App.new(:blank, Extent { width: 110, height: 88 }, seed))
+  game.press(" 4cLc{between}5cLc")
+  slab = game.app.slab
+  cracks = [Ground.crack(:malachite), :crack(:azurite)].map(ground => {
+    slab.extent().spots_where(at => slab.ground(at) == ground)
+  })
+
+  game.press("{before_feeding}6f")
+  cracks.map(crack => {
+    ground = game.app.slab.ground(crack[0])
+    expect crack.all(at => game.app.slab.ground(at) == ground)
+    ground
+  })
+}
+
+test "f feeds the crack under the cursor, and not one in the next row" {
+  expect feed_one_of_two_cracks(2, "jH", "") == [:crack(:malachite), :crack(:erythrite)]
+  expect feed_one_of_two_cracks(2, "jH", "k") == [:crack(:erythrite), :crack(:azurite)]
+}
+
+test "between two cracks, f feeds the one that's nearer to the cursor's middle" {
+  expect feed_one_of_two_cracks(3, "jjjH", "k") == [:crack(:malachite), :crack(:erythrite)]
+}
+
 test "the status line traces growth to its speck" {
   var game = Game.new(:ferns)
   game.wait(250)
