@@ -449,6 +449,12 @@ pub fn App.drill(edit self) {
 pub fn App.feed_nearest(edit self) {
   claim tools.only_feeds_cracks(old @slab, @slab, @mineral)
 
+  // A crack in the cursor's character is never passed over for one elsewhere.
+  spec under_cursor = (old @cursor).spots(old @layer)
+  claim if any at in under_cursor { (old @slab).is_crack(at) } {
+    any at in under_cursor { @slab.ground(at) == :crack(@mineral) }
+  }
+
   crack = tools.nearest_crack(@slab, @cursor.corner().in_layer(@layer))
   _ = @carve(crack, :crack(@mineral))
   @notice = if not crack.is_empty() {

@@ -61,6 +61,35 @@ test "any stroke scratches one crack, in just the blocks that the cursor passes"
   expect cracks.all(at => app.slab.ground(at) == :crack(:azurite))
 }
 
+// The ticket's order for feeding, in which the lowest comes first. A cell's own middle is half a
+// cell from its corner.
+fn feeding_rank(cursor: Block, at: Spot) -> (Bool, F64, Int, Int) {
+  across = F64(at.x) + 0.5 - (F64(cursor.column) + 0.5) * 2.0
+  down = F64(at.y) + 0.5 - (F64(cursor.row) + 0.5) * 4.0
+  (dots.block_of(at) != cursor, (across * across + down * down).sqrt(), at.y, at.x)
+}
+
+test "of any two cracks around the cursor, f feeds just the one that ranks first" {
+  blank = App.new(:blank, Extent { width: 16, height: 16 }, 1)
+  corner = blank.cursor.corner().in_layer(blank.layer)
+  around = blank.slab.extent().spots_where(at => {
+    at.layer == corner.layer and -3 <= at.x - corner.x < 5 and -2 <= at.y - corner.y < 6
+  })
+
+  for index, one in around {
+    for other in around[..index] {
+      if one.is_beside(other) { continue }
+      var app = copy blank
+
+      // The last of these is right under the cursor, but in a layer that isn't in view.
+      for at in [one, other, corner.moved(0, 1, 2)] { app.slab.carve(at, :dry_crack) }
+      app.feed_nearest()
+      fed = app.slab.extent().spots_where(at => app.slab.ground(at) == :crack(app.mineral))
+      expect fed == [one, other].sorted_by(at => feeding_rank(app.cursor, at))[..1]
+    }
+  }
+}
+
 test "turning the flow off doesn't lengthen a frame while the particles are still there" {
   var app = App.new(:moss, Extent { width: 350, height: 232 }, 1)
   app.dials = Dials { current: 0, flow: 9, speed: 9 }
