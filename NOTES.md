@@ -17,12 +17,14 @@
 11. In a slab, nothing but `d` changes the mineral of what has grown.
 12. Going back to the moment before a dye gives exactly the slab that I had.
 13. If I have unsaved work, Ctrl-C never ends the game until my last moment is in a file.
+14. With a crack in the cursor's character, `f` never feeds only some other crack.
 
 ## Other rules that a player would notice
 - A particle is washed out when it steps off the slab's edge, when it's sealed over, or by a slow drain that speeds up once no crack is open.
 - "Beside" includes corners, unless both cells between are sealed, and includes the other end of a pore.
 - Nothing sticks in a crack, whether it's open or choked.
 - A new deposit chokes the cracks of its own family within 6 cells in its layer, even behind a seal.
+- `f` looks only in the layer in view. A crack in the cursor's character comes first. Among several there, or if there's none, it feeds the one with a cell nearest to the middle of that character, in a straight line. Ties go to the upper cell, and then to the left one.
 - For `f`, one crack is all crack cells that are neighbors, even across layers with no pore, or at a corner between two seals.
 - In a pore through several layers, a particle tries going deeper first.
 - Short cracks let in fewer particles than long ones, so they may not reach the flow dial's number.

@@ -455,7 +455,7 @@ pub fn App.feed_nearest(edit self) {
     any at in under_cursor { @slab.ground(at) == :crack(@mineral) }
   }
 
-  crack = tools.nearest_crack(@slab, @cursor.corner().in_layer(@layer))
+  crack = tools.nearest_crack(@slab, @cursor.spots(@layer))
   _ = @carve(crack, :crack(@mineral))
   @notice = if not crack.is_empty() {
     "The nearest crack now carries {@mineral.name}."

@@ -146,16 +146,25 @@ pub fn plan_scratch(
 }
 
 // Returns the crack that's nearest to `near`, along with all that's joined to it, open or choked.
-// It's empty if that layer has no crack.
-pub fn nearest_crack(slab: Slab, near: Spot) -> List<Spot> {
+// It's empty if that layer has no crack. `near` is some cells of one layer, and a crack that's in
+// one of them comes first.
+pub fn nearest_crack(slab: Slab, near: [Spot]) -> List<Spot> {
+  require not near.is_empty()
   claim every at in result { slab.is_crack(at) }
+  claim if any at in near { slab.is_crack(at) } {
+    any at in near { result.has(at) }
+  }
 
-  candidates = all_cracks(slab).filter(at => at.layer == near.layer)
-  start = candidates.min_by(at => (at.x - near.x).pow(2) + (at.y - near.y).pow(2)) else return []
+  var candidates = near.filter(at => slab.is_crack(at))
+  if candidates.is_empty() {
+    candidates = all_cracks(slab).filter(at => at.layer == near[0].layer)
+  }
+
+  start = nearest_to_middle(candidates, near) else return []
 
   var seen = Set.of([start]), waiting: List<Spot> = [start]
   while waiting.pop() is some(at) {
-    invariant every spot in seen { slab.is_crack(spot) }
+    invariant seen.has(start) and every spot in seen { slab.is_crack(spot) }
 
     for (x, y, layers) in neighbors {
       next = at.moved(x, y, layers)
@@ -166,7 +175,20 @@ pub fn nearest_crack(slab: Slab, near: Spot) -> List<Spot> {
     }
   }
 
+  prove seen.keys().has(start)
   seen.keys()
+}
+
+// Returns the candidate that's nearest to the middle of these cells. Ties go to the upper one, and
+// then to the left one.
+fn nearest_to_middle(candidates: [Spot], cells: [Spot]) -> Spot? {
+  claim if result is some(at) { candidates.has(at) } else { candidates.is_empty() }
+
+  // The middle may be between cells, so distances are multiplied by their count to keep them whole.
+  (count, total_x, total_y) = (cells.size, cells.sum(at => at.x), cells.sum(at => at.y))
+  candidates.min_by(at => {
+    ((count * at.x - total_x).pow(2) + (count * at.y - total_y).pow(2), at.y, at.x)
+  })
 }
 
 pub fn all_cracks(slab: Slab) -> List<Spot> {

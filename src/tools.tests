@@ -6,7 +6,7 @@ fn blank() -> Slab { Slab.new(Extent { width: 64, height: 64 }) }
 
 // Returns whether there was anything to feed.
 fn feed_nearest(edit slab: Slab, near: Spot, mineral: Mineral) -> Bool {
-  crack = nearest_crack(slab, near)
+  crack = nearest_crack(slab, [near])
   carve_all(edit slab, crack, :crack(mineral))
   not crack.is_empty()
 }
