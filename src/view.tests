@@ -365,6 +365,76 @@ test "on either half, the arrows scroll the way that they point" {
   expect indent > 0 and game.screen.lines()[10].count(" ") == indent + shift
 }
 
+type Characters = List<List<(Char, Style)>>
+
+// Returns the rows of stone in a frame. They're known by their background, which also tells one
+// stretch of bare stone from another.
+fn stone_in(frame: tui.Frame) -> Characters {
+  rows = frame.runs().map(runs => {
+    painted = runs.filter(run => run.style.background is :rgb(_, _, _))
+    painted.flat_map(run => run.text.char_list().map(char => (char, run.style)))
+  })
+
+  rows.filter(row => not row.is_empty())
+}
+
+// What the screen shows of a face, and how many characters are off it on each side.
+data Stretch { left: Int, right: Int, above: Int, below: Int }
+
+// Finds the screen in a drawing of the whole face.
+fn Game.stretch(edit self) -> Stretch {
+  edit app = @app
+  shown =
+    stone_in(@session.render((edit provider) => with ui.View = edit provider { show(edit app) }))
+  last = dots.last_block(app.slab.extent())
+  var frame = tui.Frame.new((last.column + 1, last.row + 1))
+  dots.draw_face(edit frame, app.slab, app.face else panic("the slab isn't split"), last)
+  whole = stone_in(frame)
+
+  (width, height) = (shown[0].size, shown.size)
+  for above in 0..=whole.size - height {
+    for left in 0..=whole[0].size - width {
+      if whole[above][left..left + width] != shown[0] { continue }
+      if whole[above..above + height].map(row => copy row[left..left + width]) == shown {
+        right = whole[0].size - width - left
+        return Stretch { left, right, above, below: whole.size - height - above }
+      }
+    }
+  }
+
+  panic("the screen isn't a stretch of the face")
+}
+
+test "from any edge of a split slab, one arrow scrolls back by one character" {
+  (to_edge, back, forth, left, above) = each(
+    ("L", "\x1b[D", "\x1b[C", -1, 0),
+    ("H", "\x1b[C", "\x1b[D", 1, 0),
+    ("J", "\x1b[A", "\x1b[B", 0, -1),
+    ("K", "\x1b[B", "\x1b[A", 0, 1),
+  )
+
+  var game = Game.new(:ferns, Extent { width: 400, height: 300 })
+  game.press(" \r{each("", "\t")}{to_edge.repeat(20)}")
+  at_edge = game.stretch()
+  game.press(back)
+  scrolled = game.stretch()
+  expect (scrolled.left, scrolled.above) == (at_edge.left + left, at_edge.above + above)
+  game.press(forth)
+  expect game.stretch() == at_edge
+}
+
+test "closing the slab leaves the cursor where it was when I split it" {
+  var small = Game.new(:blank)
+  small.press("p\rLL\r")
+  expect small.status_line().contains("A speck of manganese.")
+
+  var large = Game.new(:ferns, Extent { width: 400, height: 300 })
+  large.press(" ")
+  before = large.screen
+  large.press("\r{"L".repeat(20)}\tJJh\r")
+  expect large.screen == before
+}
+
 // Splits a small slab whose layers each have one speck: the top one's is leftmost, and so on.
 fn split_specked_slab() -> Game {
   var game = Game.new(:blank, Extent { width: 16, height: 16 })
