@@ -45,6 +45,9 @@ pub fn show(edit app: App) {
     or App.travel called
     or App.dye called
 
+  // No key moves the cursor while it's hidden, short of starting a new slab.
+  claim if old app.face is not none { app.cursor == old app.cursor or App.restart called }
+
   is_growing = app.is_growing()
   app.stopwatch.set(ui.elapsed(), is_growing)  // It's harmless to repeat this.
   if is_growing and ui.every("seep", tick) { app.tick() }

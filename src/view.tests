@@ -423,6 +423,64 @@ test "from any edge of a split slab, one arrow scrolls back by one character" {
   expect game.stretch() == at_edge
 }
 
+// The ticket's rule for an arrow: one character at a time, while there's stone that way.
+fn Stretch.scrolled(self, heading: Heading, presses: Int) -> Stretch {
+  var next = self
+  for _ in 0..presses {
+    match heading {
+      :left if next.left > 0 => (next.left, next.right) = (next.left - 1, next.right + 1)
+      :right if next.right > 0 => (next.left, next.right) = (next.left + 1, next.right - 1)
+      :up if next.above > 0 => (next.above, next.below) = (next.above - 1, next.below + 1)
+      :down if next.below > 0 => (next.above, next.below) = (next.above + 1, next.below - 1)
+      else => {}
+    }
+  }
+
+  next
+}
+
+type SplitStep = arrow(Heading) | shift_arrow(Heading) | other_half | seam(Bool) | resize(u8, u8)
+
+// Slabs are 8 to 39 characters wide and 4 to 19 high, so some fit the screen one way or both.
+test "on any split slab and any screen, each key shows the stretch of stone that it should" (
+  sides: (u8, u8),
+  screen: (u8, u8),
+  to_cursor: [Heading; 6],
+  starts_on_upper: Bool,
+  steps: [SplitStep; 24],
+) {
+  var game = Game.new(:blank, Extent { width: 16 + sides.0 % 63, height: 16 + sides.1 % 61 })
+  resize = [SplitStep.resize(screen.0, screen.1)]
+  for heading in to_cursor { game.press("{keys_for(heading).2}") }
+  cursor = game.app.cursor
+  game.press(if starts_on_upper { "[\r" } else { "\r" })
+  for step in resize[..] + steps {
+    before = game.stretch()
+    match step {
+      :arrow(heading) => {
+        game.press("{keys_for(heading).1}")
+        expect game.stretch() == before.scrolled(heading, 1)
+      }
+      :shift_arrow(heading) => {
+        game.press("{keys_for(heading).2}")
+        expect game.stretch() == before.scrolled(heading, 5)
+      }
+      :other_half => {
+        game.press("\t")
+        expect game.stretch() == Stretch { ..before, left: before.right, right: before.left }
+      }
+      :seam(is_deeper) => {
+        game.press(if is_deeper { "]" } else { "[" })
+        expect game.stretch() == before
+      }
+      :resize(columns, rows) => game.session.resize((8 + columns % 16, 6 + rows % 8))
+    }
+  }
+
+  game.press("\r")
+  expect game.app.cursor == cursor
+}
+
 test "closing the slab leaves the cursor where it was when I split it" {
   var small = Game.new(:blank)
   small.press("p\rLL\r")
