@@ -18,6 +18,7 @@
 12. Going back to the moment before a dye gives exactly the slab that I had.
 13. If I have unsaved work, Ctrl-C never ends the game until my last moment is in a file.
 14. With a crack in the cursor's character, `f` never feeds only some other crack.
+15. On a split slab, an arrow scrolls whenever there's stone off the screen that way.
 
 ## Other rules that a player would notice
 - A particle is washed out when it steps off the slab's edge, when it's sealed over, or by a slow drain that speeds up once no crack is open.
@@ -32,7 +33,7 @@
 - A speck is planted only in the layer that's in view, and isn't counted as a stuck particle.
 - The branch that `d` dyes is all the growth in the cursor's character, in the layer in view, and all that has grown from that, in any layer, whatever `a` says. The status line counts only the cells that changed. On a split slab `d` does nothing.
 - If any of the branch grew from something outside it that doesn't accept the mineral, none of it is dyed, even a speck in the same character. A fern that's dyed into another family accepts that family from then on.
-- The upper half is a mirror image. If the slab doesn't fit, either half opens at the cursor's place, and the arrows scroll it.
+- The upper half is a mirror image. If the slab doesn't fit, either half opens at the cursor's place. An arrow scrolls it by one character, or five with Shift, as far as the slab's edge, and never moves the cursor. Tab, `[` and `]` keep the same stretch of stone on the screen.
 - Time stops while the slab is split or a dialog is open. Once it's closed, the slab grows on.
 - At 80 by 24 and at 140 by 44, each scene but blank has 100 deposits after 4 seconds.
 - With the cursor on growth, the status line traces it, and also says if nothing is seeping. What doesn't fit on that line takes the place of the key hints below it.

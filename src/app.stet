@@ -32,6 +32,8 @@ pub type App {
   pub readonly dial: Dial = :texture,
   // The face that's on show, while the slab is split.
   pub readonly face: Face? = none,
+  // The block of that face that the screen is scrolled to.
+  pub readonly focus: Block = Block { column: 0, row: 0 },
   pub readonly pen: Pen? = none,
   pub readonly is_paused: Bool = false,
   // Whether a tool has changed the slab since it was started, opened or saved at its last moment.
@@ -479,7 +481,17 @@ pub fn App.feed_all(edit self) {
 // Splits the slab so that the layer in view is laid bare.
 pub fn App.split(edit self) {
   @lift_pen()
-  @face = if @layer == 0 { Face { seam: 0, half: :upper } } else { Face { seam: @layer - 1 } }
+  face = if @layer == 0 { Face { seam: 0, half: :upper } } else { Face { seam: @layer - 1 } }
+  (@face, @focus) = (face, dots.focus_at(@cursor, face, @slab.extent()))
+}
+
+// Scrolls the split slab. `room` is the columns and rows that the screen has for it.
+pub fn App.scroll(edit self, heading: Heading, blocks: Int, room: (Size, Size)) {
+  last = dots.last_block(@slab.extent())
+  @focus = Block {
+    column: dots.scrolled(@focus.column, heading.step.x * blocks, last.column + 1, room.0),
+    row: dots.scrolled(@focus.row, heading.step.y * blocks, last.row + 1, room.1),
+  }
 }
 
 // Splits it one seam deeper or shallower, if there is one.
@@ -489,6 +501,9 @@ pub fn App.change_seam(edit self, by: Int) {
   }
 }
 
-pub fn App.show_other_half(edit self) { @face = @face.map(shown => shown.opposite()) }
+pub fn App.show_other_half(edit self, columns: Size) {
+  @face = @face.map(shown => shown.opposite())
+  @focus.column = dots.mirrored(@focus.column, dots.last_block(@slab.extent()).column + 1, columns)
+}
 
 pub fn App.close_slab(edit self) { @face = none }

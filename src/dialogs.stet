@@ -42,7 +42,7 @@ const common_keys: [(Str, Str)] = [
 
 pub fn show(edit app: App) {
   claim if old app.dialog != :new_slab { app.slab == old app.slab and App.restart never called }
-  claim app.slab == old app.slab or App.restart called
+  claim (app.slab == old app.slab and app.cursor == old app.cursor) or App.restart called
 
   dialog = app.dialog else return
   match dialog {

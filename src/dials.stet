@@ -16,12 +16,6 @@ pub table Heading | step: Step {
   left            | :left
 }
 
-pub table Heading.mirrored(self) -> Heading {
-  :left  => :right
-  :right => :left
-  else   => self
-}
-
 pub data Dials {
   texture: Notch = 2,  // from feathery to mossy
   current: Notch = 5,

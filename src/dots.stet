@@ -110,13 +110,11 @@ fn has_pore(slab: Slab, at: Spot) -> Bool {
   slab.pores.get(at) == true or slab.pores.get(at.moved(0, 0, -1)) == true
 }
 
-// Draws a face of the split slab, with no cursor, particles or pores. It scrolls to the stone
-// that's under `cursor`.
-pub fn draw_face(edit frame: Frame, slab: Slab, face: Face, cursor: Block) {
+// Draws a face of the split slab, with no cursor, particles or pores. It scrolls to `focus`, whose
+// column counts from the left of that face as it's seen.
+pub fn draw_face(edit frame: Frame, slab: Slab, face: Face, focus: Block) {
   layers = face.layers()
   last_x = slab.extent().width - 1
-  mirrored = Block { ..cursor, column: (last_x - cursor.corner().x) / block_width }
-  focus = if face.is_mirrored() { mirrored } else { cursor }
   draw_blocks(edit frame, slab.extent(), focus, block => {
     stone = stone_behind(block)
     for (layer, showing) in layers {
@@ -161,6 +159,33 @@ fn first_shown(focus: Int, blocks: Int, room: Size) -> Int {
   claim if 0 <= focus < blocks and room > 0 { result <= focus < result + room }
 
   if blocks <= room { (blocks - room) / 2 } else { (focus - room / 2).clamp(0, blocks - room) }
+}
+
+// Returns the block of this face that shows the stone under the cursor.
+pub fn focus_at(cursor: Block, face: Face, extent: Extent) -> Block {
+  if not face.is_mirrored() { return cursor }
+  Block { ..cursor, column: last_block(extent).column - cursor.column }
+}
+
+// Returns the focus that scrolls the screen by this many blocks, or as far as the slab's edge.
+pub fn scrolled(focus: Int, by: Int, blocks: Int, room: Size) -> Int {
+  claim if blocks > room {
+    first_shown(result, blocks, room)
+      == min(max(first_shown(focus, blocks, room) + by, 0), blocks - room)
+  }
+
+  // Near an edge the focus isn't in the middle of the screen, so this starts from what's shown.
+  if blocks <= room { focus } else { first_shown(focus, blocks, room) + by + room / 2 }
+}
+
+// Returns the focus that shows the same stretch of stone on the other half.
+pub fn mirrored(focus: Int, blocks: Int, room: Size) -> Int {
+  claim if blocks > room {
+    first_shown(result, blocks, room) == blocks - room - first_shown(focus, blocks, room)
+  }
+
+  // A screen of even width has no middle column, and its focus is just right of the middle.
+  blocks - focus - room % 2
 }
 
 fn stone_behind(block: Block) -> Color {

@@ -99,7 +99,7 @@ test "any face keeps what's under the cursor in sight" (face: Face, width: Side,
   var slab = Slab.new(Extent { width, height: 40 }), frame = Frame.new((8, 4))
   at = Spot { x: x % width, y: y % 40, layer: face.layers()[0].0 }
   expect slab.plant(at, :rust)
-  draw_face(edit frame, slab, face, block_of(at))
+  draw_face(edit frame, slab, face, focus_at(block_of(at), face, slab.extent()))
   expect not frame.text().is_blank()
 }
 

@@ -19,7 +19,7 @@ import ./slab { keeps_growth, keeps_shapes }
 const tick = 40ms
 const footer_rows = 2
 
-// How many blocks the cursor moves with Shift.
+// How many blocks an arrow moves or scrolls with Shift.
 const stride = 5
 
 // Returns the largest slab that a terminal of this size can show whole.
@@ -59,14 +59,13 @@ pub fn show(edit app: App) {
   })
 
   if app.face is some(face) {
-    split_slab(app, face)
-    split_keys(edit app, face)
+    room = split_slab(app, face)
+    split_keys(edit app, face, room)
   } else {
     workbench(app)
     workbench_keys(edit app)
   }
 
-  cursor_keys(edit app)
   moment_keys(edit app)
   if is_typed('S') { album.save_slab(edit app) }
   if is_typed('n') { app.dialog = :new_slab }
@@ -96,19 +95,28 @@ fn save_to_quit(edit app: App) -> Bool {
   true
 }
 
-fn split_slab(app: App, face: Face) {
-  ui.canvas((edit frame) => dots.draw_face(edit frame, app.slab, face, app.cursor))
+// Returns the columns and rows that the screen has for the face.
+fn split_slab(app: App, face: Face) -> (Size, Size) {
+  var room: (Size, Size) = (0, 0)
+  ui.with_size((columns, rows) => {
+    room = (columns, rows)
+    ui.canvas((edit frame) => dots.draw_face(edit frame, app.slab, face, app.focus))
+  })
+
   title = "The {face.half.name} half, split between layers {face.seam + 1} and {face.seam + 2}."
   footer(
     app,
     [if app.notice.is_empty() { title } else { app.notice }],
     "s save picture  Tab other half  [ ] other seam  Enter close  ? all keys  q quit",
   )
+
+  room
 }
 
-fn split_keys(edit app: App, face: Face) {
+fn split_keys(edit app: App, face: Face, room: (Size, Size)) {
+  if arrow_pressed() is some((heading, blocks)) { app.scroll(heading, blocks, room) }
   if is_typed('s') { app.notice = save_picture(app, face) }
-  if ui.is_pressed(:tab) { app.show_other_half() }
+  if ui.is_pressed(:tab) { app.show_other_half(room.0) }
   if is_typed('[') { app.change_seam(-1) }
   if is_typed(']') { app.change_seam(1) }
   if ui.is_pressed(:enter) or ui.is_pressed(:escape) { app.close_slab() }
@@ -210,6 +218,7 @@ fn moment_warning(app: App) -> List<Text> {
 
 fn moment_keys(edit app: App) {
   claim app.slab == old app.slab or App.travel called
+  claim app.cursor == old app.cursor
 
   if is_typed('u') { app.travel(:back) }
   if is_typed('r') { app.travel(:forward) }
@@ -218,6 +227,7 @@ fn moment_keys(edit app: App) {
 }
 
 fn workbench_keys(edit app: App) {
+  if arrow_pressed() is some((heading, blocks)) { app.move_cursor(heading, blocks) }
   if is_typed('c') { app.toggle_pen(:scratch) }
   if is_typed('x') { app.toggle_pen(:seal) }
   if is_typed('e') { app.toggle_pen(:mend) }
@@ -253,11 +263,13 @@ table keys_for(heading: Heading) -> (tui.Key, Char, Char) {
   :left  => (:left, 'h', 'H')
 }
 
-fn cursor_keys(edit app: App) {
-  is_mirrored = app.face is some(face) and face.is_mirrored()
+// Returns which way, and by how many blocks.
+fn arrow_pressed() -> (Heading, Int)? {
   for heading in Heading.all {
-    (arrow, letter, capital) = keys_for(if is_mirrored { heading.mirrored() } else { heading })
-    if ui.is_pressed(arrow) or is_typed(letter) { app.move_cursor(heading, 1) }
-    if ui.is_pressed(arrow, mods: :shift) or is_typed(capital) { app.move_cursor(heading, stride) }
+    (arrow, letter, capital) = keys_for(heading)
+    if ui.is_pressed(arrow) or is_typed(letter) { return (heading, 1) }
+    if ui.is_pressed(arrow, mods: :shift) or is_typed(capital) { return (heading, stride) }
   }
+
+  none
 }
