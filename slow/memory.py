@@ -61,15 +61,18 @@ def check(maker, layout):
         with open(f"{folder}/full.stone", "wb") as file:
             subprocess.run([maker, layout], stdout=file, check=True)
 
-        keys = dye_every_fern(b"2") + dye_every_fern(b"3") + b"uR\rs"
-        status, peak = play(folder, [(b"Released", keys + b"u" + REDRAW), (b"201 of 202", b"qy")])
+        # With all its moments, it saves a picture of each half, and then two slabs on Ctrl-C.
+        keys = dye_every_fern(b"2") + dye_every_fern(b"3") + b"uR\rs\tsu" + REDRAW
+        status, peak = play(folder, [(b"Released", keys), (b"201 of 202", b"\x03")])
         print(f"{layout}: {peak / 1e6:.0f} MB", flush=True)
-        assert status == 0 and os.path.exists(f"{folder}/pictures/fern-001.png")
+        assert status == 130
+        assert len(os.listdir(f"{folder}/pictures")) == len(os.listdir(f"{folder}/slabs")) == 2
         return peak
 
 
 with tempfile.TemporaryDirectory() as tools:
     maker = f"{tools}/full_slab"
     subprocess.run(["stet", "build", "slow/full_slab.stet", "-o", maker], cwd=TOP, check=True)
-    assert check(maker, "layered") < LIMIT
+    peaks = [check(maker, layout) for layout in ["flat", "layered", "cracked", "sealed"]]
+assert max(peaks) < LIMIT
 print("passed")

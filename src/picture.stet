@@ -23,6 +23,8 @@ data Stroke { from: Vec2, to: Vec2, radius: F32, softness: F32, color: Color }
 type Ink { coverage: F32 = 0, color: Color = Color.zero() }
 
 type Canvas { width: Size, height: Size, scale: F32, pixels: List<Color>, wet: List<Ink> }
+  // A pixel takes 28 bytes here, and the largest picture has nine million.
+  where pixels.size <= 1_000_000 and wet.size == pixels.size
 
 pub fn pixels_per_cell(extent: Extent) -> Size {
   (preferred_size / max(extent.width, extent.height)).clamp(

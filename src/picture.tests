@@ -1,3 +1,5 @@
+import crc
+import random
 import ./mineral { Mineral }
 
 // A long, thin slab has few pixels, which keeps these tests quick.
@@ -116,4 +118,39 @@ test "the layer that's laid bare is painted over the others" {
   var slab = fern([:manganese])
   expect slab.plant(Spot { x: 100, y: 8, layer: 0 }, :ochre)
   expect mineral_seen(paint(slab, Face { seam: 0 }), 100) == :manganese
+}
+
+// Returns a slab with ferns, cracks and seals all over, in every layer.
+fn crowded(size: Extent) -> Slab {
+  var slab = Slab.new(size), rng = random.new(1)
+  size.each_spot(at => {
+    mineral = Mineral.all[rng.below(3)]
+    match rng.below(100) {
+      0 => _ = slab.plant(at, mineral)
+      1 => slab.carve(at, :sealed)
+      2..=7 => slab.carve(at, :dry_crack)
+      8..=49 => {
+        slab.carve(at, :crack(mineral))
+        slab.release(at)
+        slab.carve(at, :stone)
+        if not neighbors.any(((x, y, _)) => slab.stick(0, at.moved(x, y))) { slab.wash_out(0) }
+      }
+      else => {}
+    }
+  })
+
+  slab
+}
+
+// These checksums are from a painter that held the whole picture at once.
+test "a picture's bytes never change" {
+  (size, checksums) = each(
+    (Extent { width: 16, height: 1024 }, [2574898991, 759052071]),
+    (Extent { width: 17, height: 301 }, [4000204251, 2674291636]),
+    (Extent { width: 20, height: 70 }, [236536175, 826308335]),
+  )
+
+  slab = crowded(size)
+  faces = [Face { seam: 0 }, Face { seam: 2, half: :upper }]
+  expect faces.map(face => Int(crc.crc32(0, png.encode(paint(slab, face))))) == checksums
 }
