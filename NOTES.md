@@ -43,7 +43,7 @@
 - A moment is kept at the start, just before each use of a tool that changes the slab, and after each second of running in which something stuck. The present is the last. No two in a row are alike, and the first and at least the latest 200 are kept. A new slab has only its own.
 - A pen's whole stroke is one use, which begins when it first changes a cell. A tool that changes nothing keeps no moment, drops none and uses no luck.
 - `u`, `r`, `U` and `R` pause and lift the pen, even at an end. Short of the last moment, the status line says which is shown, and only unpausing or a tool that changes the slab drops the later ones.
-- On the largest slab, with 200 moments, a step takes under a second and the program under 500 MB.
+- On the largest slab, with 200 moments, a step takes under a second. With up to 800,000 cells grown, the program stays under 500 MB, pictures included.
 - A picture takes the lowest free number, from pictures/fern-001.png, and so does a slab, from slabs/slab-001.stone. A slab's file has the moment shown and the dials, and no other moments.
 - `q` and `n` ask first, and `S` works while they do. Short of the last moment, they say that it doesn't save the later ones. Ctrl-C doesn't ask, but if a tool has changed the slab since it was started, opened or last saved, it saves the moment shown, and then the last moment if that's another, and prints a line for each. Then it exits with 130. Saving a moment short of the last doesn't count as saving my work, and turning dials isn't work. Closing the terminal, or a signal, doesn't save.
 - If one of Ctrl-C's saves fails, it tries no more, and the game stays open: paused, at the same moment, with no dialog, and still split if it was. The screen gives the reason and "Press q to quit anyway." Each further Ctrl-C starts its saves afresh, even if the first of two had worked.

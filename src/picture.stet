@@ -22,7 +22,21 @@ data Stroke { from: Vec2, to: Vec2, radius: F32, softness: F32, color: Color }
 // Ink that hasn't been laid on the stone yet. Strokes that overlap in it don't darken each other.
 type Ink { coverage: F32 = 0, color: Color = Color.zero() }
 
-type Canvas { width: Size, height: Size, scale: F32, pixels: List<Color>, wet: List<Ink> }
+// A picture is painted in bands of this many rows of pixels, so that it takes little memory.
+const band_height = 192
+
+// No stroke shows this many cells from the one that it's for. The halo reaches farthest.
+const max_reach = 6
+
+// One band of a picture. `top` is the row of pixels that it starts at.
+type Canvas {
+  top: Size,
+  width: Size,
+  height: Size,
+  scale: F32,
+  pixels: List<Color>,
+  wet: List<Ink>,
+}
   // A pixel takes 28 bytes here, and the largest picture has nine million.
   where pixels.size <= 1_000_000 and wet.size == pixels.size
 
@@ -33,12 +47,35 @@ pub fn pixels_per_cell(extent: Extent) -> Size {
 }
 
 pub fn paint(slab: Slab, face: Face) -> Image {
-  var canvas = Canvas.of_limestone(slab.extent())
+  (extent, cell) = (slab.extent(), pixels_per_cell(slab.extent()))
+  (width, height) = (extent.width * cell, extent.height * cell)
   (weights, tints) = (slab.growth.weights(), blended_tints(slab.growth))
+  var bytes = List<u8>()
+  bytes.reserve(3 * width * height)
+  for top in 0..height by band_height {
+    var canvas = Canvas.of_limestone(top, width, min(band_height, height - top), F32(cell))
+    near = Rows { first: top / cell - max_reach, last: (top + band_height) / cell + max_reach }
+    canvas.lay_face(slab, face, near, weights, tints)
+    canvas.add_to(edit bytes, face.is_mirrored())
+  }
+
+  Image { width, height, pixels: bytes }
+}
+
+// Rows of cells, which may go past the slab's edge.
+data Rows { first: Int, last: Int }
+
+// Paints what's in these rows.
+fn Canvas.lay_face(edit self, slab: Slab, face: Face, rows: Rows, weights: [Int], tints: [Color]) {
+  var ids = List<Size>()
+  for id, grain in slab.growth.grains {
+    if rows.first <= grain.at.y <= rows.last { ids.push(id) }
+  }
+
   for _, (layer, showing) in reverse face.layers() {
-    branches = branch_strokes(slab, layer, weights, tints, showing)
+    branches = branch_strokes(slab, layer, ids, weights, tints, showing)
     if showing is :bare {
-      canvas.lay(
+      @lay(
         branches.map(stroke => Stroke {
           ..stroke,
           radius: 1.2,
@@ -47,13 +84,11 @@ pub fn paint(slab: Slab, face: Face) -> Image {
         }),
         0.2,
       )
-      canvas.lay(ground_strokes(slab, layer), 0.6)
+      @lay(ground_strokes(slab, layer, rows), 0.6)
     }
 
-    canvas.lay(branches, showing.strength)
+    @lay(branches, showing.strength)
   }
-
-  canvas.to_image(face.is_mirrored())
 }
 
 // Each grain takes on some of its parent's color, so mixed minerals shade into each other and don't
@@ -72,6 +107,7 @@ fn blended_tints(growth: Growth) -> List<Color> {
 fn branch_strokes(
   slab: Slab,
   layer: Layer,
+  ids: [Size],
   weights: [Int],
   tints: [Color],
   showing: Showing,
@@ -84,7 +120,8 @@ fn branch_strokes(
 
   grains = slab.growth.grains
   var strokes = List<Stroke>()
-  for id, grain in grains {
+  for id in ids {
+    grain = grains[id]
     if grain.at.layer != layer { continue }
     root = if grain.parent is some(parent) { grains[parent].at } else { grain.at }
     strokes.push(Stroke {
@@ -100,9 +137,11 @@ fn branch_strokes(
 }
 
 // Cracks are hairlines, and seals are veins of gray.
-fn ground_strokes(slab: Slab, layer: Layer) -> List<Stroke> {
+fn ground_strokes(slab: Slab, layer: Layer, rows: Rows) -> List<Stroke> {
+  width = slab.extent().width
   var strokes = List<Stroke>()
-  for at in slab.extent().spots_where(at => at.layer == layer) {
+  for index in 0..(rows.last + 1 - rows.first) * width {
+    at = Spot { x: index % width, y: rows.first + index / width, layer }
     from = center(at)
     if slab.ground(at) == :sealed {
       strokes.push(Stroke { from, to: from, radius: 1.1, softness: 0.4, color: palette.seal })
@@ -131,19 +170,29 @@ fn scatter(x: Int, y: Int, variant: Int) -> F32 {
   F32(splitmix.mix(u64.wrap((variant << 40) + (y << 20) + x)) >> 48) / 65536
 }
 
-fn Canvas.of_limestone(extent: Extent) -> Canvas {
-  cell = pixels_per_cell(extent)
-  (width, height, scale) = (extent.width * cell, extent.height * cell, F32(cell))
-  pixels = List.filled_by(width * height, index => {
-    (x, y) = (F32(index % width), F32(index / width))
+fn Canvas.of_limestone(top: Size, width: Size, height: Size, scale: F32) -> Canvas {
+  var pixels = List<Color>(), above = row_roughness(top - 1, width)
+  pixels.reserve(width * height)
+  for y in top..top + height {
+    here = row_roughness(y, width)
+    for x in 0..width {
+      // Light from the upper left catches the roughness of the split.
+      slope = here[x + 1] - above[x]
+      grit = scatter(x, y, 2) - 0.5
+      pixels.push(
+        palette.limestone(F32(x) / scale, F32(y) / scale) * (1 + 0.06 * slope + 0.02 * grit)
+      )
+    }
 
-    // Light from the upper left catches the roughness of the split.
-    slope = roughness(x, y) - roughness(x - 1, y - 1)
-    grit = scatter(index % width, index / width, 2) - 0.5
-    palette.limestone(x / scale, y / scale) * (1 + 0.06 * slope + 0.02 * grit)
-  })
+    above = here
+  }
 
-  Canvas { width, height, scale, pixels, wet: List.filled(width * height, Ink {}) }
+  Canvas { top, width, height, scale, pixels, wet: List.filled(width * height, Ink {}) }
+}
+
+// This starts one pixel to the left of the picture.
+fn row_roughness(y: Int, width: Size) -> List<F32> {
+  List.filled_by(width + 1, x => roughness(F32(x - 1), F32(y)))
 }
 
 fn roughness(x: F32, y: F32) -> F32 {
@@ -164,11 +213,13 @@ fn Canvas.trace_out(edit self, stroke: Stroke) {
   reach = stroke.radius + stroke.softness / 2
   low = (stroke.from.min(stroke.to) - vec2(reach, reach)) * @scale
   high = (stroke.from.max(stroke.to) + vec2(reach, reach)) * @scale
-  for y in pixel(low.y, @height)..=pixel(high.y, @height) {
+  bottom = @top + @height
+  if low.y >= F32(bottom) { return }
+  for y in max(pixel(low.y, bottom), @top)..=pixel(high.y, bottom) {
     for x in pixel(low.x, @width)..=pixel(high.x, @width) {
       point = vec2(F32(x) + 0.5, F32(y) + 0.5) / @scale
       coverage = saturate((reach - stroke.distance(point)) / stroke.softness)
-      edit ink = @wet[y * @width + x]
+      edit ink = @wet[(y - @top) * @width + x]
       if coverage > ink.coverage { ink = Ink { coverage, color: stroke.color } }
     }
   }
@@ -182,14 +233,11 @@ fn Stroke.distance(self, point: Vec2) -> F32 {
   (offset - along * saturate(offset.dot(along) / along.length_squared())).length()
 }
 
-fn Canvas.to_image(self, is_mirrored: Bool) -> Image {
-  var bytes = List<u8>()
+fn Canvas.add_to(self, edit bytes: List<u8>, is_mirrored: Bool) {
   for row in @pixels.chunks(@width) {
     for x in 0..row.size {
       (red, green, blue) = palette.to_bytes(row[if is_mirrored { row.size - 1 - x } else { x }])
       bytes.extend([red, green, blue])
     }
   }
-
-  Image { width: @width, height: @height, pixels: bytes }
 }
