@@ -61,8 +61,9 @@ def check(maker, layout):
         with open(f"{folder}/full.stone", "wb") as file:
             subprocess.run([maker, layout], stdout=file, check=True)
 
-        # With all its moments, it saves a picture of each half, and then two slabs on Ctrl-C.
-        keys = dye_every_fern(b"2") + dye_every_fern(b"3") + b"uR\rs\tsu" + REDRAW
+        # With all its moments, it feeds the cracks, saves a picture of each half, and then saves
+        # two slabs on Ctrl-C.
+        keys = dye_every_fern(b"2") + dye_every_fern(b"3") + b"4F5fuR\rs\tsu" + REDRAW
         status, peak = play(folder, [(b"Released", keys), (b"201 of 202", b"\x03")])
         print(f"{layout}: {peak / 1e6:.0f} MB", flush=True)
         assert status == 130
