@@ -1,6 +1,6 @@
 // What the player's tools do to a slab.
 import random { Rng }
-import ./grid { Extent, Layer, Spot, neighbors }
+import ./grid { Extent, Grid, Layer, Spot, neighbors }
 import ./mineral { Mineral }
 import ./slab { Ground, Slab, has_same_seals, is_sealed, keeps_growth }
 
@@ -156,27 +156,26 @@ pub fn nearest_crack(slab: Slab, near: [Spot]) -> List<Spot> {
   }
 
   var candidates = near.filter(at => slab.is_crack(at))
-  if candidates.is_empty() {
-    candidates = all_cracks(slab).filter(at => at.layer == near[0].layer)
-  }
-
+  if candidates.is_empty() { candidates = cracks_in_layer(slab, near[0].layer) }
   start = nearest_to_middle(candidates, near) else return []
 
-  var seen = Set.of([start]), waiting: List<Spot> = [start]
-  while waiting.pop() is some(at) {
-    invariant seen.has(start) and every spot in seen { slab.is_crack(spot) }
+  // A crack can have millions of cells, and a Set of them would take hundreds of megabytes.
+  var crack: List<Spot> = [start], is_found = Grid.filled(slab.extent(), false), done = 0
+  is_found.set(start, true)
+  while crack.get(done) is some(at) {
+    invariant crack.first() == start and every spot in crack { slab.is_crack(spot) }
 
+    done += 1
     for (x, y, layers) in neighbors {
       next = at.moved(x, y, layers)
-      if slab.is_crack(next) and not seen.has(next) {
-        seen.add(next)
-        waiting.push(next)
+      if slab.is_crack(next) and is_found.get(next) == false {
+        is_found.set(next, true)
+        crack.push(next)
       }
     }
   }
 
-  prove seen.keys().has(start)
-  seen.keys()
+  crack
 }
 
 // Returns the candidate that's nearest to the middle of these cells. Ties go to the upper one, and
@@ -189,6 +188,12 @@ fn nearest_to_middle(candidates: [Spot], cells: [Spot]) -> Spot? {
   candidates.min_by(at => {
     ((count * at.x - total_x).pow(2) + (count * at.y - total_y).pow(2), at.y, at.x)
   })
+}
+
+fn cracks_in_layer(slab: Slab, layer: Int) -> List<Spot> {
+  claim every at in result { slab.is_crack(at) }
+
+  slab.extent().spots_where(at => at.layer == layer and slab.is_crack(at))
 }
 
 pub fn all_cracks(slab: Slab) -> List<Spot> {
