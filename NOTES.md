@@ -1,7 +1,7 @@
 # Notes
 
 ## Open questions
-- Should `d` dye part of a fern with a mineral of another family? The ticket makes no exception, but that would break rule 9: the branch would hang from growth that doesn't accept it, and a slab like that doesn't open. So here `d` refuses, and says why. A whole fern, dyed from its speck, takes any mineral. To allow more, rule 9 has to change.
+- Does the 500 MB limit have to hold however much of the slab each moment changes? A moment takes 1 KB for each square of 16 by 16 cells whose cracks or seals are unlike every earlier moment's, so up to 4 MB. On a full slab with 200 dyes, I scratched two cracks that each wind through every square, which took 13,000 keys, and fed them all 36 pairs of minerals. That took 568 MB. To rule it out, moments would have to be limited by their size, or be stored as the keys that made them.
 
 ## Rules that must always hold
 1. A particle sticks only beside existing growth that accepts its mineral.
