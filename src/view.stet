@@ -16,7 +16,7 @@ import ./picture
 import ./png
 import ./slab { keeps_growth, keeps_shapes }
 
-const tick = 40ms
+pub const tick = 40ms
 const footer_rows = 2
 
 // How many blocks an arrow moves or scrolls with Shift.

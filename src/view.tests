@@ -1,42 +1,11 @@
-// A Session runs the view with no terminal.
 import system { FakeDisk }
 import ./face { Half }
+import ./play/game { Game, escape, saved_picture, saved_slab }
 import ./scenes { Scene }
 import ./seep
-import ./stone_file
 import ./slab { Ground }
 
-const escape = "\x1b"
-
 with Fs, Disk = FakeDisk.new()
-
-type Game { app: App, session: ui.Session, screen: Text = "", highlighted: Text = "" }
-
-fn Game.new(scene: Scene, extent: Extent = Extent { width: 110, height: 88 }) -> Game {
-  var game = Game { app: App.new(scene, extent, 1), session: ui.Session.new((80, 24)) }
-  game.press("")
-  game
-}
-
-fn Game.press(edit self, keys: Str) {
-  @session.send_keys(keys, uses_alt: false)
-  edit app = @app
-  frame = @session.render((edit provider) => with ui.View = edit provider { show(edit app) })
-  (@screen, @highlighted) = (frame.text(), ui.highlighted_text(frame))
-}
-
-fn Game.wait(edit self, ticks: Int) {
-  for _ in 0..ticks {
-    @session.advance(tick)
-    @press("")
-  }
-}
-
-// Returns the number that the panel shows after this title.
-fn Game.reading(self, title: Str) -> Int {
-  (_, some(rest)) = @screen.cut_text(title) else panic("{title} isn't on the screen")
-  rest.lines()[0].trim().replace(",", "").to_int() else panic("{title} has no number")
-}
 
 test extent_to_fit {
   (80, 24)   => Extent { width: 110, height: 88 }
@@ -92,10 +61,6 @@ test "the panel marks the chosen mineral and dial, and says what the tools cut" 
   expect game.screen.contains("Tools cut this layer")
 }
 
-fn Game.count(self, ground: Ground) -> Int {
-  @app.slab.extent().spots_where(at => @app.slab.ground(at) == ground).size
-}
-
 test "a player can grow a fern from blank stone" {
   var game = Game.new(:blank)
   expect game.screen.contains("Nothing is seeping")
@@ -141,8 +106,7 @@ test "a scratch carries the chosen mineral, in all layers or in the one in view"
   (keys, layers) = each(("", "[0, 1, 2, 3]"), ("a", "[1]"), ("a]]", "[3]"), ("aa", "[0, 1, 2, 3]"))
   var game = Game.new(:blank)
   game.press("{keys}4cc")
-  slab = game.app.slab
-  cracks = slab.extent().spots_where(at => slab.ground(at) == :crack(:malachite))
+  cracks = game.spots_of(:crack(:malachite))
   expect "{cracks.map(at => at.layer)}" == layers
   expect cracks.all(at => dots.block_of(at) == game.app.cursor)
 }
@@ -229,13 +193,9 @@ test "f feeds a crack of the layer in view, and says if there's none" {
 // Scratches a malachite crack and an azurite one below it, and then feeds erythrite with f. Returns
 // what the upper and the lower one carry.
 fn feed_one_of_two_cracks(seed: u64, between: Str, before_feeding: Str) -> List<Ground?> {
-  var game = Game.of(App.new(:blank, Extent { width: 110, height: 88 }, seed))
+  var game = Game.new(:blank, seed: seed)
   game.press(" 4cLc{between}5cLc")
-  slab = game.app.slab
-  cracks = [Ground.crack(:malachite), :crack(:azurite)].map(ground => {
-    slab.extent().spots_where(at => slab.ground(at) == ground)
-  })
-
+  cracks = [game.spots_of(:crack(:malachite)), game.spots_of(:crack(:azurite))]
   game.press("{before_feeding}6f")
   cracks.map(crack => {
     ground = game.app.slab.ground(crack[0])
@@ -382,10 +342,9 @@ fn stone_in(frame: tui.Frame) -> Characters {
 data Stretch { left: Int, right: Int, above: Int, below: Int }
 
 // Finds the screen in a drawing of the whole face.
-fn Game.stretch(edit self) -> Stretch {
-  edit app = @app
-  shown =
-    stone_in(@session.render((edit provider) => with ui.View = edit provider { show(edit app) }))
+fn stretch_shown(edit game: Game) -> Stretch {
+  shown = stone_in(game.render())
+  app = game.app
   last = dots.last_block(app.slab.extent())
   var frame = tui.Frame.new((last.column + 1, last.row + 1))
   dots.draw_face(edit frame, app.slab, app.face else panic("the slab isn't split"), last)
@@ -415,12 +374,12 @@ test "from any edge of a split slab, one arrow scrolls back by one character" {
 
   var game = Game.new(:ferns, Extent { width: 400, height: 300 })
   game.press(" \r{each("", "\t")}{to_edge.repeat(20)}")
-  at_edge = game.stretch()
+  at_edge = stretch_shown(edit game)
   game.press(back)
-  scrolled = game.stretch()
+  scrolled = stretch_shown(edit game)
   expect (scrolled.left, scrolled.above) == (at_edge.left + left, at_edge.above + above)
   game.press(forth)
-  expect game.stretch() == at_edge
+  expect stretch_shown(edit game) == at_edge
 }
 
 // The ticket's rule for an arrow: one character at a time, while there's stone that way.
@@ -455,23 +414,24 @@ test "on any split slab and any screen, each key shows the stretch of stone that
   cursor = game.app.cursor
   game.press(if starts_on_upper { "[\r" } else { "\r" })
   for step in resize[..] + steps {
-    before = game.stretch()
+    before = stretch_shown(edit game)
     match step {
       :arrow(heading) => {
         game.press("{keys_for(heading).1}")
-        expect game.stretch() == before.scrolled(heading, 1)
+        expect stretch_shown(edit game) == before.scrolled(heading, 1)
       }
       :shift_arrow(heading) => {
         game.press("{keys_for(heading).2}")
-        expect game.stretch() == before.scrolled(heading, 5)
+        expect stretch_shown(edit game) == before.scrolled(heading, 5)
       }
       :other_half => {
         game.press("\t")
-        expect game.stretch() == Stretch { ..before, left: before.right, right: before.left }
+        expect stretch_shown(edit game)
+          == Stretch { ..before, left: before.right, right: before.left }
       }
       :seam(is_deeper) => {
         game.press(if is_deeper { "]" } else { "[" })
-        expect game.stretch() == before
+        expect stretch_shown(edit game) == before
       }
       :resize(columns, rows) => game.session.resize((8 + columns % 16, 6 + rows % 8))
     }
@@ -538,13 +498,6 @@ test "? lists every key on a small screen, and time stops behind it" {
   expect not game.screen.contains("…") and game.app.slab.released == 0
   game.press(each(escape, "?"))
   expect game.app.dialog is none
-}
-
-// Returns the first column of the help's list.
-fn Game.listed_keys(self) -> Text {
-  rows = @screen.lines().filter_map(line => line.cut_text("│ ").1)
-  keys = rows.map(row => row.first_bytes(13).trim()).filter(key => not key.is_empty())
-  keys.join(" | ")
 }
 
 test "? on a split slab lists just the keys that work there" {
@@ -624,9 +577,7 @@ test "any keys keep the cursor on the slab, on a screen of any size" (
   rows: u8,
 ) {
   extent = Extent { width: 17, height: 18 }
-  session = ui.Session.new((columns % 100, rows % 30))
-  var game = Game { app: App.new(:ferns, extent, 1), session }
-  game.press("")
+  var game = Game.of(App.new(:ferns, extent, 1), (columns % 100, rows % 30))
   for choice in choices.first_items(40) {
     events = game.session.active_events()
     game.session.send_event(events[choice % events.size])
@@ -644,18 +595,8 @@ test "the same seed grows the same slab" {
     and first.app.slab.growth.grains == second.app.slab.growth.grains
 }
 
-fn Game.specks(self) -> Int { @app.slab.growth.grains.size }
-
-fn Game.status_line(self) -> Text { @screen.lines()[22] }
-
-fn with_two_specks() -> Game {
-  var game = Game.new(:blank)
-  game.press(" plllp")
-  game
-}
-
 test "u goes back a moment at a time and stops at the first, and R comes back" {
-  var game = with_two_specks()
+  var game = Game.with_two_specks()
   last = game.screen
   game.press("u")
   expect game.specks() == 1 and game.screen.count("⠁") == 1
@@ -672,7 +613,7 @@ test "u goes back a moment at a time and stops at the first, and R comes back" {
 }
 
 test "looking around keeps the later moments, and a tool drops them" {
-  var game = with_two_specks()
+  var game = Game.with_two_specks()
   game.press("u+")
   expect game.status_line().starts_with("Moment 2 of 3") and game.screen.contains("grows moss")
   game.press("][\r\rr")
@@ -737,7 +678,7 @@ test "going back or forward pauses and lifts the pen, and leaves my other choice
 }
 
 test "unpausing drops the later moments" {
-  var game = with_two_specks()
+  var game = Game.with_two_specks()
   game.press("u R")
   expect game.specks() == 1 and game.app.history.moments.size == 2
 }
@@ -750,11 +691,11 @@ test "a split slab goes back too, and s saves the face that's shown" {
   expect game.status_line().starts_with("Moment 2 of 3") and game.screen.contains("The lower half")
   game.press("s")
   expect game.status_line().ends_with("the later ones. Saved pictures/fern-001.png")
-  expect Fs.files["pictures/fern-001.png"] == png.encode(picture.paint(earlier, Face { seam: 0 }))
+  expect saved_picture(1) == png.encode(picture.paint(earlier, Face { seam: 0 }))
 }
 
 test "a new slab has only its own moments" {
-  var game = with_two_specks()
+  var game = Game.with_two_specks()
   game.press("un4")
   game.press(each("U", "R"))
   expect game.specks() == 0 and game.app.history.moments.size == 1
@@ -802,14 +743,6 @@ test "no moment is kept for a second in which nothing stuck" {
   expect game.status_line().starts_with("Moment 1 of 2")
 }
 
-fn Game.run_dry(edit self) {
-  while not @screen.contains("Nothing is seeping") { @wait(1) }
-}
-
-fn Game.counts(self) -> [Int; 4] {
-  [@reading("Released"), @reading("= wandering"), @reading("+ stuck"), @reading("+ washed out")]
-}
-
 test "from the first moment, or a saved one, a slab grows just as it did before" {
   set_time_limit(120s)
   var game = Game.new(:ferns)
@@ -821,31 +754,26 @@ test "from the first moment, or a saved one, a slab grows just as it did before"
   game.run_dry()
   expect game.counts() == counts and game.app.slab == grown
   game.press("\rs")
-  expect Fs.files["pictures/fern-002.png"] == Fs.files["pictures/fern-001.png"]
+  expect saved_picture(2) == saved_picture(1)
 
   game.press("uuuuusS\r")
-  var later = Game { app: App.open(saved_slab(1)), session: ui.Session.new((140, 44)) }
-  later.press("")
+  var later = Game.of(App.open(saved_slab(1)), (140, 44))
   expect later.screen.contains("paused") and later.app.dials == game.app.dials
   expect later.counts() == game.counts() and later.counts()[2] < counts[2]
   opening = later.screen
   later.press("u")
   expect later.screen == opening
   later.press("\rs\r ")
-  expect Fs.files["pictures/fern-004.png"] == Fs.files["pictures/fern-003.png"]
+  expect saved_picture(4) == saved_picture(3)
   later.run_dry()
   later.press("\rs\r")
   expect later.counts() == counts
-  expect Fs.files["pictures/fern-005.png"] == Fs.files["pictures/fern-001.png"]
-}
-
-fn saved_slab(number: Int) -> stone_file.Opened {
-  stone_file.decode(Fs.files["slabs/slab-00{number}.stone"])
+  expect saved_picture(5) == saved_picture(1)
 }
 
 test "S takes the lowest free number, and leaves the old files as they were" {
   for name in ["001", "003"] { Fs.files["slabs/slab-{name}.stone"] = copy name.bytes }
-  var game = with_two_specks()
+  var game = Game.with_two_specks()
   for number in [2, 4] {
     game.press("S")
     expect game.status_line() == "Saved slabs/slab-00{number}.stone"
@@ -878,7 +806,7 @@ test "a Ctrl-C that can't save stops the growth, and its message lasts until the
 }
 
 test "S saves the moment shown and my dials, even when split or asking, and drops nothing" {
-  var game = with_two_specks()
+  var game = Game.with_two_specks()
   game.press("u+{each("", "\r")}{each("", "q", "n")}")
   dialog = game.app.dialog
   expect game.screen.contains("S save this moment, but not the later ones") == (dialog is not none)
@@ -928,7 +856,7 @@ test "a dye that changes no cell keeps no moment, and drops none" {
 }
 
 test "dyeing an earlier moment drops the later ones" {
-  var game = with_two_specks()
+  var game = Game.with_two_specks()
   game.press("uhhh2dR")
   expect game.specks() == 1 and game.status_line().ends_with("A speck of rust.")
   expect game.app.history.moments.size == 3
@@ -979,8 +907,6 @@ fn finished_ferns() -> Game {
   game
 }
 
-fn picture_file(number: Int) -> List<u8> { Fs.files["pictures/fern-00{number}.png"] }
-
 // These share one slab, since it's slow to grow.
 test "branches of the finished ferns are dyed on the screen, in pictures and in saved slabs" {
   set_time_limit(120s)
@@ -990,22 +916,16 @@ test "branches of the finished ferns are dyed on the screen, in pictures and in 
   dye_a_whole_fern(finished.app)
 }
 
-fn Game.of(take app: App) -> Game {
-  var game = Game { app, session: ui.Session.new((80, 24)) }
-  game.press("")
-  game
-}
-
 fn dye_a_frond(finished: App) {
   var game = Game.of(finished)
   counts = game.counts()
   game.press("\rs\rJ3d")
   expect game.status_line() == "Dyed 278 cells ochre." and game.counts() == counts
   game.press("\rs\r")
-  expect picture_file(2) != picture_file(1)
+  expect saved_picture(2) != saved_picture(1)
   expect game.screen.contains("Ochre, 35 cells from its speck of manganese in layer 1.")
   game.press("u\rs\r")
-  expect picture_file(3) == picture_file(1) and game.app.slab == finished.slab
+  expect saved_picture(3) == saved_picture(1) and game.app.slab == finished.slab
 
   // Azurite can't hang from manganese, so this changes nothing, and the dyed moment is still there.
   moments = game.app.history.moments
@@ -1033,5 +953,5 @@ fn dye_a_whole_fern(finished: App) {
   game.press("\rsS")
   var later = Game.of(App.open(saved_slab(1)))
   later.press("\rs")
-  expect picture_file(5) == picture_file(4) and picture_file(4) != picture_file(1)
+  expect saved_picture(5) == saved_picture(4) and saved_picture(4) != saved_picture(1)
 }
