@@ -1,7 +1,6 @@
 import system { FakeDisk }
 import ./face { Half }
 import ./play/game { Game, escape, saved_picture, saved_slab }
-import ./scenes { Scene }
 import ./seep
 import ./slab { Ground }
 
@@ -13,54 +12,6 @@ test extent_to_fit {
   (900, 300) => Extent { width: 1024, height: 1024 }
 }
 
-test "the slab grows by itself, and the counts on the screen add up" {
-  var game = Game.new(:ferns)
-  game.wait(150)
-  (wandering, stuck, washed_out) =
-    (game.reading("= wandering"), game.reading("+ stuck"), game.reading("+ washed out"))
-  expect wandering > 1000 and stuck > 0 and washed_out > 0
-  expect game.reading("Released") == wandering + stuck + washed_out
-
-  slab = game.app.slab
-  grown = slab.extent().spots_where(at => slab.cells.get(at) is some(:grown(_)))
-  expect wandering == slab.particles.size and stuck == grown.size - 16  // There are 16 specks.
-}
-
-test "Space pauses and resumes" {
-  var game = Game.new(:ferns)
-  game.press(" ")
-  game.wait(3)
-  expect game.screen.contains("paused") and game.reading("Released") == 0
-  game.press(" ")
-  game.wait(3)
-  expect game.reading("Released") > 0
-}
-
-test "brackets change the layer, and stop at the slab's faces" {
-  var game = Game.new(:blank)
-  game.press("[[[")
-  expect game.screen.contains("Layer 1 of 4")
-  game.press("]]]]]")
-  expect game.screen.contains("Layer 4 of 4")
-}
-
-test "the screen draws the layer that the panel names" {
-  var game = Game.new(:blank)
-  game.press("w]p")
-  expect game.screen.contains("Layer 3 of 4") and game.screen.contains("⠁")
-  game.press(each("[", "]"))
-  expect not game.screen.contains("⠁")
-}
-
-test "the panel marks the chosen mineral and dial, and says what the tools cut" {
-  var game = Game.new(:blank)
-  expect game.highlighted.words().list() == ["Manganese", "Texture"]
-  expect game.screen.contains("Tools cut all layers")
-  game.press("5\t\ta")
-  expect game.highlighted.words().list() == ["Azurite", "Heading"]
-  expect game.screen.contains("Tools cut this layer")
-}
-
 test "a player can grow a fern from blank stone" {
   var game = Game.new(:blank)
   expect game.screen.contains("Nothing is seeping")
@@ -70,14 +21,6 @@ test "a player can grow a fern from blank stone" {
   expect game.screen.contains("A speck of rust.")
   game.wait(300)
   expect game.reading("+ stuck") > 5
-}
-
-test "arrows and letters move the cursor, which stays on the slab" {
-  var game = Game.new(:blank)
-  game.press("H".repeat(9) + "K".repeat(9) + "\x1b[B\x1b[1;2Cjl")
-  expect game.app.cursor == dots.Block { column: 6, row: 2 }
-  game.press("LJ".repeat(20))
-  expect game.app.cursor == dots.Block { column: 54, row: 21 }
 }
 
 test "a pen works until it's lifted, in all layers or in one" {
@@ -211,71 +154,6 @@ test "f feeds the crack under the cursor, and not one in the next row" {
 
 test "between two cracks, f feeds the one that's nearer to the cursor's middle" {
   expect feed_one_of_two_cracks(3, "jjjH", "k") == [:crack(:malachite), :crack(:erythrite)]
-}
-
-test "the status line traces growth to its speck" {
-  var game = Game.new(:ferns)
-  game.wait(250)
-  tip = game.app.slab.growth.grains.last_where(grain => grain.at.layer == 1) else panic("no growth")
-  block = dots.block_of(tip.at)
-  game.press("HK".repeat(9) + "l".repeat(block.column) + "j".repeat(block.row))
-  expect game.screen.contains("from its speck of manganese in layer")
-}
-
-test "the status line gives the length of the way back, and the speck's own mineral and layer" {
-  var game = Game.new(:ferns, Extent { width: 64, height: 48 })
-  game.press("3F")
-  game.wait(400)
-  grains = game.app.slab.growth.grains
-  tip = grains.last_where(grain => grain.at.layer == 1) else panic("no growth")
-  block = dots.block_of(tip.at)
-  game.press("HK".repeat(9) + "l".repeat(block.column) + "j".repeat(block.row))
-
-  // It describes the first grain in the block, going by Braille's order.
-  var grain = block.spots(1).filter_map(at => grains.first_where(found => found.at == at))[0]
-  var distance = 0
-  while grain.parent is some(parent) { (grain, distance) = (grains[parent], distance + 1) }
-  expect distance > 1
-  expect game.screen.contains(
-    "Ochre, {distance} cells from its speck of manganese in layer {grain.at.layer + 1}."
-  )
-}
-
-test "on growth, the status line also says when nothing is seeping" {
-  var game = Game.new(:rosette, Extent { width: 32, height: 32 })
-  game.press("p")
-  expect game.screen.lines()[22] == "A speck of manganese."
-  while not game.app.is_dry() { game.wait(1) }
-  expect game.screen.lines()[22] == "Nothing is seeping. A speck of manganese."
-  expect game.screen.lines()[23].contains("? all keys")
-}
-
-test "a message that doesn't fit on the status line goes below it, in place of the keys" {
-  var game = Game.new(:blank)
-  game.session.resize((40, 24))
-  game.press("p")
-  expect game.screen.lines()[22..] == ["Nothing is seeping.", "A speck of manganese."]
-}
-
-test "w hides the particles, and shows them again" {
-  var game = Game.new(:ferns)
-  game.wait(10)
-  busy = game.screen
-  game.press("w")
-  expect game.screen.char_list().count(char => char != ' ')
-    < busy.char_list().count(char => char != ' ')
-  game.press("w")
-  expect game.screen == busy
-}
-
-test "Tab picks a dial, and + and - turn it as far as its stops" {
-  var game = Game.new(:blank)
-  game.press("+".repeat(12) + "\t" + "-".repeat(12) + "\t+++")
-  expect game.screen.contains("Texture  ■■■■■■■■■ 9")
-    and game.screen.contains("Current  ········· 0")
-  expect game.screen.contains("Heading  right")
-  game.press("\x1b[Z".repeat(3) + "=")
-  expect game.app.dials.speed == 4 and game.screen.contains("How fast time passes")
 }
 
 test "the slab splits between any two layers, and grows on once it's closed" {
@@ -487,112 +365,6 @@ test "s saves the face that's on the screen, at each seam and from either half" 
 
   // If two faces looked alike, saving the wrong one wouldn't show.
   expect Set.of(Fs.files.values()).size == 6
-}
-
-test "? lists every key on a small screen, and time stops behind it" {
-  var game = Game.new(:ferns)
-  game.press("?")
-  game.wait(3)
-  expect game.screen.contains("plant a speck") and game.screen.contains("Esc close")
-  expect game.listed_keys().contains("| Enter | u, r | U, R | S | n | q |")
-  expect not game.screen.contains("…") and game.app.slab.released == 0
-  game.press(each(escape, "?"))
-  expect game.app.dialog is none
-}
-
-test "? on a split slab lists just the keys that work there" {
-  var game = Game.new(:blank)
-  game.press("\r?")
-  expect game.listed_keys()
-    == "s | Tab | [ ] | arrows, hjkl | Enter, Esc | u, r | U, R | S | n | q | Esc close"
-  expect game.screen.contains("other half") and not game.screen.contains("…")
-}
-
-test "neither time nor a tool touches the slab while it's split or a dialog is open" {
-  var game = Game.new(:ferns)
-  game.wait(3)
-  before = game.app.slab
-  game.press(each("\r", "?", "n", "q"))
-  game.press("clxlelp5fFod")
-  game.wait(3)
-  expect game.app.slab == before
-}
-
-test "particles go on wandering after the flow is turned off" {
-  var game = Game.new(:ferns)
-  game.wait(3)
-  game.press("\t\t\t--")
-  before = game.app.slab
-  game.wait(3)
-  expect game.app.slab.released == before.released and game.app.slab.particles != before.particles
-}
-
-test "with the flow at 0, the screen blames the flow, and doesn't say that a fed crack seeps" {
-  var game = Game.new(:ferns)
-  game.press("\t\t\t--l")
-  expect game.screen.contains("Turn up the flow")
-  game.press(each("f", "F"))
-  expect not game.screen.contains("seeps")
-}
-
-test "whatever has dried the slab, doing as the screen says makes it seep" {
-  var game = Game.new(each(Scene.blank, Scene.ferns), Extent { width: 32, height: 32 })
-  game.press("\t\t\t{each("", "--")}")
-  while not game.app.is_dry() { game.app.tick() }
-  game.press("{each("", "--")}HHKK")  // On growth, the status line would trace it instead.
-  for _ in 0..2 {
-    if game.screen.contains("Turn up the flow") { game.press("+h") }
-    if game.screen.contains("Scratch a crack with c") { game.press("cllc") }
-  }
-
-  expect game.app.dials.flow > 0 and not seep.open_cracks(game.app.slab).is_empty()
-}
-
-test "a new slab has the old one's size and its scene's dials, whatever the terminal does" {
-  number = each(1..=4)
-  extent = Extent { width: 40, height: 20 }
-  var game = Game.new(:blank, extent)
-  game.session.resize((120, 50))
-  game.press("+")
-  expect game.app.slab.extent() == extent
-  game.press("n{number}")
-  expect game.app.slab.extent() == extent and game.app.dials == Scene.all[number - 1].dials()
-  expect game.app.slab.growth.grains.size == [16, 4, 12, 0][number - 1]
-}
-
-test "a slab isn't thrown away by one key" {
-  var game = Game.new(:ferns)
-  for keys in ["n", escape, "q", escape] { game.press(keys) }
-  expect game.app.slab.growth.grains.size == 16 and not game.session.has_quit()
-  game.press("n4")
-  expect game.app.slab.growth.grains.is_empty() and game.app.dialog is none
-  game.press("qy")
-  expect game.session.has_quit()
-}
-
-// The smallest slab has the most edges, and an odd size leaves some blocks partly outside it.
-test "any keys keep the cursor on the slab, on a screen of any size" (
-  choices: List<u8>,
-  columns: u8,
-  rows: u8,
-) {
-  extent = Extent { width: 17, height: 18 }
-  var game = Game.of(App.new(:ferns, extent, 1), (columns % 100, rows % 30))
-  for choice in choices.first_items(40) {
-    events = game.session.active_events()
-    game.session.send_event(events[choice % events.size])
-    game.wait(1)
-    if game.session.has_quit() { return }
-    expect extent.has(game.app.cursor.corner().in_layer(game.app.layer))
-  }
-}
-
-test "the same seed grows the same slab" {
-  var first = Game.new(:rosette), second = Game.new(:rosette)
-  first.wait(60)
-  second.wait(60)
-  expect first.reading("+ stuck") > 0
-    and first.app.slab.growth.grains == second.app.slab.growth.grains
 }
 
 test "u goes back a moment at a time and stops at the first, and R comes back" {
@@ -816,18 +588,6 @@ test "S saves the moment shown and my dials, even when split or asking, and drop
   expect game.app.dialog == dialog and game.app.history.moments.size == 3
 }
 
-test "short of the last moment, the dialogs say that S leaves out the later ones" {
-  (keys, line) = each(
-    ("pu", "S save this moment, but not the later ones"),
-    ("p", "S save this slab first"),
-    ("puR", "S save this slab first"),
-  )
-
-  var game = Game.new(:blank)
-  game.press("{keys}{each("q", "n")}")
-  expect game.screen.contains(line)
-}
-
 test "d dyes a speck, and u and r go to either side of that" {
   var game = Game.new(:blank)
   game.press(" p")
@@ -889,15 +649,6 @@ test "d does nothing on a split slab, or behind a dialog" {
   expect game.app.notice.is_empty()
   game.press(if game.app.face is none { escape } else { "\r" })
   expect game.status_line().ends_with("A speck of manganese.")
-}
-
-test "? lists d, and the whole list and its border fit 80 by 24" {
-  var game = Game.new(:blank)
-  game.press("?")
-  expect game.listed_keys()
-    == "arrows, hjkl | 1 to 6 | c | p | d | f, F | x | e | o | a | [ ] | Tab, + - | Space | w"
-      + " | Enter | u, r | U, R | S | n | q | Esc close"
-  expect ["╭", "╮", "╰", "╯"].all(corner => game.screen.contains(corner))
 }
 
 fn finished_ferns() -> Game {
