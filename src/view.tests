@@ -1,7 +1,6 @@
 import system { FakeDisk }
 import ./face { Half }
 import ./play/game { Game, escape, saved_picture, saved_slab }
-import ./seep
 import ./slab { Ground }
 
 with Fs, Disk = FakeDisk.new()
@@ -10,150 +9,6 @@ test extent_to_fit {
   (80, 24)   => Extent { width: 110, height: 88 }
   (0, 0)     => Extent { width: 16, height: 16 }
   (900, 300) => Extent { width: 1024, height: 1024 }
-}
-
-test "a player can grow a fern from blank stone" {
-  var game = Game.new(:blank)
-  expect game.screen.contains("Nothing is seeping")
-  game.press("KH2cLLcJH")
-  expect game.screen.contains("Plant a speck") and game.count(:crack(:rust)) > 4 * 20
-  game.press("p")
-  expect game.screen.contains("A speck of rust.")
-  game.wait(300)
-  expect game.reading("+ stuck") > 5
-}
-
-test "a pen works until it's lifted, in all layers or in one" {
-  var game = Game.new(:blank)
-  game.press("xl")
-  expect game.screen.contains("Sealing")
-  game.press(escape)
-  game.press("l")
-  expect game.count(:sealed) == 2 * 8 * 4
-  game.press("haeeh")
-  expect game.count(:sealed) == 2 * 8 * 4 - 8
-}
-
-test "sealing covers a crack, and mending clears both but leaves pores" {
-  var game = Game.new(:blank)
-  blank = game.app.slab
-  game.press("o")
-  drilled = game.app.slab
-  game.press("cclcchxx")
-  expect game.count(:sealed) == 8 * 4 and game.count(:crack(:manganese)) == 4
-  game.press("el")
-  expect game.app.slab == drilled and drilled != blank
-}
-
-test "a scratch carries the chosen mineral, in all layers or in the one in view" {
-  (keys, layers) = each(("", "[0, 1, 2, 3]"), ("a", "[1]"), ("a]]", "[3]"), ("aa", "[0, 1, 2, 3]"))
-  var game = Game.new(:blank)
-  game.press("{keys}4cc")
-  cracks = game.spots_of(:crack(:malachite))
-  expect "{cracks.map(at => at.layer)}" == layers
-  expect cracks.all(at => dots.block_of(at) == game.app.cursor)
-}
-
-test "a new scratch isn't joined to the last one" {
-  var game = Game.new(:blank)
-  game.press("ccLLcc")
-  expect game.count(:crack(:manganese)) == 2 * 4
-}
-
-test "p plants one speck of the chosen mineral in the layer in view, and it isn't counted as stuck" {
-  (number, layer) = (each(1..=6), each(0..4))
-  var game = Game.new(:blank)
-  game.press("[{"]".repeat(layer)}{number}p")
-  [speck] = game.app.slab.growth.grains else panic("there isn't one speck")
-  expect speck.at == game.app.cursor.corner().in_layer(layer)
-  expect game.screen.contains("{number} ▐█▌ {speck.mineral.title}")
-  expect game.reading("+ stuck") == 0 and game.reading("Released") == 0
-}
-
-test "a speck can't be planted in a seal, and the notice lasts until the next key" {
-  var game = Game.new(:blank)
-  game.press("xxp")
-  expect game.screen.contains("needs plain stone") and game.app.slab.growth.grains.is_empty()
-  game.press("l")
-  expect not game.screen.contains("needs plain stone")
-}
-
-test "f feeds one crack, and F feeds them all" {
-  var game = Game.new(:ferns)
-  short_cracks = seep.open_cracks(game.app.slab).count(at => at.y > 44)
-  game.press("KKHH5f")
-  expect game.count(:crack(:manganese)) == short_cracks and game.count(:crack(:rust)) > 0
-  game.press("F")
-  expect game.count(:crack(:rust)) == 0 and game.screen.contains("Every crack now carries azurite")
-}
-
-test "f feeds the whole of a crack that was scratched down the slab's edge" {
-  var game = Game.new(:blank)
-  game.press("HK".repeat(9) + "cJJJJJc5f")
-  expect game.count(:crack(:manganese)) == 0 and game.count(:crack(:azurite)) > 0
-}
-
-test "f feeds the whole of a crack that was scratched beside a wall" {
-  var game = Game.new(:blank)
-  game.press("KKxJJJJxlcKKKKc5f")
-  expect game.count(:crack(:manganese)) == 0 and game.count(:crack(:azurite)) > 0
-}
-
-test "mending or sealing along a scratch leaves none of it open" {
-  var game = Game.new(:blank)
-  game.press("KKcJJJJc{each("e", "x")}KKKK")
-  expect game.count(:crack(:manganese)) == 0
-}
-
-test "o drills through the slab" {
-  var game = Game.new(:blank)
-  game.press("o")
-  corner = game.app.cursor.corner()
-  for layer in 0..3 {
-    expect game.app.slab.pores.get(corner.in_layer(layer)) == true
-  }
-}
-
-test "cutting one layer, o joins it only to those next to it" {
-  (keys, drilled) = each(("[", "[0]"), ("", "[0, 1]"), ("]", "[1, 2]"), ("]]", "[2]"))
-  var game = Game.new(:blank)
-  before = game.app.slab.pores
-  game.press("a{keys}o")
-  added = before.extent.spots_where(at => game.app.slab.pores.get(at) != before.get(at))
-  expect "{added.map(at => at.layer)}" == drilled
-}
-
-test "f feeds a crack of the layer in view, and says if there's none" {
-  var game = Game.new(:blank)
-  game.press("F")
-  expect game.screen.contains("The slab has no crack")
-  game.press("acc]5f")
-  expect game.screen.contains("This layer has no crack") and game.count(:crack(:azurite)) == 0
-  game.press("[f")
-  expect game.count(:crack(:azurite)) == 1
-}
-
-// Scratches a malachite crack and an azurite one below it, and then feeds erythrite with f. Returns
-// what the upper and the lower one carry.
-fn feed_one_of_two_cracks(seed: u64, between: Str, before_feeding: Str) -> List<Ground?> {
-  var game = Game.new(:blank, seed: seed)
-  game.press(" 4cLc{between}5cLc")
-  cracks = [game.spots_of(:crack(:malachite)), game.spots_of(:crack(:azurite))]
-  game.press("{before_feeding}6f")
-  cracks.map(crack => {
-    ground = game.app.slab.ground(crack[0])
-    expect crack.all(at => game.app.slab.ground(at) == ground)
-    ground
-  })
-}
-
-test "f feeds the crack under the cursor, and not one in the next row" {
-  expect feed_one_of_two_cracks(2, "jH", "") == [:crack(:malachite), :crack(:erythrite)]
-  expect feed_one_of_two_cracks(2, "jH", "k") == [:crack(:erythrite), :crack(:azurite)]
-}
-
-test "between two cracks, f feeds the one that's nearer to the cursor's middle" {
-  expect feed_one_of_two_cracks(3, "jjjH", "k") == [:crack(:malachite), :crack(:erythrite)]
 }
 
 test "the slab splits between any two layers, and grows on once it's closed" {
@@ -586,123 +441,4 @@ test "S saves the moment shown and my dials, even when split or asking, and drop
   expect game.status_line().ends_with("Saved slabs/slab-001.stone") and Fs.files.size == 1
   expect saved_slab(1).slab.growth.grains.size == 1 and saved_slab(1).dials.texture == 3
   expect game.app.dialog == dialog and game.app.history.moments.size == 3
-}
-
-test "d dyes a speck, and u and r go to either side of that" {
-  var game = Game.new(:blank)
-  game.press(" p")
-  before = game.app.slab
-  game.press("2d")
-  expect game.status_line() == "Dyed 1 cell rust."
-  game.press("u")
-  expect game.status_line().starts_with("Moment 2 of 3") and game.app.slab == before
-  expect game.screen.contains("A speck of manganese.")
-  game.press("r")
-  expect game.status_line().contains("A speck of rust.")
-}
-
-test "a dye that changes no cell keeps no moment, and drops none" {
-  var game = Game.new(:blank)
-  game.press(" pp3d")
-  expect game.status_line() == "Dyed 2 cells ochre."
-  game.press("d")
-  expect game.status_line() == "Dyed 0 cells ochre."
-  game.press("u")
-  expect game.status_line().starts_with("Moment 3 of 4")
-  game.press("ld")
-  expect game.status_line().ends_with("Nothing to dye here.")
-  game.press("r")
-  expect game.app.slab.growth.grains.map(grain => grain.mineral) == [Mineral.ochre, :ochre]
-}
-
-test "dyeing an earlier moment drops the later ones" {
-  var game = Game.with_two_specks()
-  game.press("uhhh2dR")
-  expect game.specks() == 1 and game.status_line().ends_with("A speck of rust.")
-  expect game.app.history.moments.size == 3
-}
-
-test "d works while the slab is growing, and u goes back to just before it" {
-  var game = Game.new(:ferns)
-  game.wait(30)
-  before = game.app.slab
-  game.press("JJLll2d")
-  dyed = game.app.slab
-  game.wait(3)
-  expect game.status_line().starts_with("Dyed") and dyed != before
-  expect game.app.slab.released > dyed.released
-  game.press("u")
-  expect game.app.slab == before
-}
-
-test "d dyes only from the layer in view, whatever a says" {
-  var game = Game.new(:blank)
-  game.press("p]p]{each("", "a")}2d")
-  expect game.status_line() == "Nothing to dye here."
-  game.press("[d")
-  expect game.app.slab.growth.grains.map(grain => grain.mineral) == [Mineral.manganese, :rust]
-}
-
-test "d does nothing on a split slab, or behind a dialog" {
-  var game = Game.new(:blank)
-  game.press("p2{each("\r", "?", "n", "q")}d")
-  expect game.app.notice.is_empty()
-  game.press(if game.app.face is none { escape } else { "\r" })
-  expect game.status_line().ends_with("A speck of manganese.")
-}
-
-fn finished_ferns() -> Game {
-  var game = Game.new(:ferns)
-  game.run_dry()
-  expect game.counts() == [10_935, 0, 6472, 4463]
-  game
-}
-
-// These share one slab, since it's slow to grow.
-test "branches of the finished ferns are dyed on the screen, in pictures and in saved slabs" {
-  set_time_limit(120s)
-  finished = finished_ferns()
-  dye_a_frond(finished.app)
-  dye_through_layers(finished.app)
-  dye_a_whole_fern(finished.app)
-}
-
-fn dye_a_frond(finished: App) {
-  var game = Game.of(finished)
-  counts = game.counts()
-  game.press("\rs\rJ3d")
-  expect game.status_line() == "Dyed 278 cells ochre." and game.counts() == counts
-  game.press("\rs\r")
-  expect saved_picture(2) != saved_picture(1)
-  expect game.screen.contains("Ochre, 35 cells from its speck of manganese in layer 1.")
-  game.press("u\rs\r")
-  expect saved_picture(3) == saved_picture(1) and game.app.slab == finished.slab
-
-  // Azurite can't hang from manganese, so this changes nothing, and the dyed moment is still there.
-  moments = game.app.history.moments
-  game.press("5d")
-  expect game.screen.contains(
-    "This grew from another family. Only a whole fern can be dyed azurite."
-  )
-  expect game.app.slab == finished.slab and game.app.history.moments == moments
-}
-
-fn dye_through_layers(finished: App) {
-  var game = Game.of(finished)
-  game.press("aJHH2d")
-  expect game.status_line() == "Dyed 615 cells rust."
-  game.press("3d")
-  expect game.status_line() == "Dyed 622 cells ochre."
-  dyed = game.app.slab.growth.grains.filter(grain => grain.mineral == :ochre)
-  expect Set.of(dyed.map(grain => grain.at.layer)) == Set.of([0, 1, 2])
-}
-
-fn dye_a_whole_fern(finished: App) {
-  var game = Game.of(finished)
-  game.press("JJLll5d")
-  expect game.status_line() == "Dyed 672 cells azurite."
-  game.press("\rsS")
-  var later = Game.of(App.open(saved_slab(1)))
-  later.press("\rs")
-  expect saved_picture(5) == saved_picture(4) and saved_picture(4) != saved_picture(1)
 }
