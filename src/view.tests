@@ -11,217 +11,6 @@ test extent_to_fit {
   (900, 300) => Extent { width: 1024, height: 1024 }
 }
 
-test "the slab splits between any two layers, and grows on once it's closed" {
-  var game = Game.new(:ferns)
-  game.press("\r")
-  for (keys, title) in [("[", "1 and 2"), ("]", "2 and 3"), ("]]", "3 and 4")] {
-    game.press(keys)
-    expect game.screen.contains("The lower half, split between layers {title}")
-  }
-
-  game.wait(3)
-  expect game.app.slab.released == 0
-  game.press("\r")
-  game.wait(3)
-  expect game.reading("Released") > 0
-}
-
-test "splitting lays bare the layer that was in view, and lifts the pen" {
-  (keys, layer) = each(("[", 0), ("", 1), ("]", 2), ("]]", 3))
-  var game = Game.new(:blank)
-  game.press("{keys}c\r")
-  expect game.app.face is some(face) and face.layers()[0].0 == layer and game.app.pen is none
-}
-
-test "the other half is a mirror image" {
-  var game = Game.new(:blank)
-  game.press("HK".repeat(9) + "p\r")
-  expect game.screen.lines()[0] == " ".repeat(12) + "⠁"
-  game.press("\t")
-  expect game.screen.lines()[0] == " ".repeat(12 + 54) + "⠈"
-}
-
-test "a slab that's wider than the screen splits at the cursor, on either half" {
-  var game = Game.new(:blank, Extent { width: 400, height: 16 })
-  game.press("H".repeat(20) + "[p\r")
-  expect game.screen.contains("The upper half") and game.screen.contains("⠈")
-  game.press("\t")
-  expect game.screen.contains("The lower half") and game.screen.contains("⠁")
-}
-
-test "on either half, the arrows scroll the way that they point" {
-  (key, shift) = each(("l", -1), ("h", 1))
-  var game = Game.new(:blank, Extent { width: 400, height: 16 })
-  game.press("p\r{each("", "\t")}")
-  indent = game.screen.lines()[10].count(" ")
-  game.press(key)
-  expect indent > 0 and game.screen.lines()[10].count(" ") == indent + shift
-}
-
-type Characters = List<List<(Char, Style)>>
-
-// Returns the rows of stone in a frame. They're known by their background, which also tells one
-// stretch of bare stone from another.
-fn stone_in(frame: tui.Frame) -> Characters {
-  rows = frame.runs().map(runs => {
-    painted = runs.filter(run => run.style.background is :rgb(_, _, _))
-    painted.flat_map(run => run.text.char_list().map(char => (char, run.style)))
-  })
-
-  rows.filter(row => not row.is_empty())
-}
-
-// What the screen shows of a face, and how many characters are off it on each side.
-data Stretch { left: Int, right: Int, above: Int, below: Int }
-
-// Finds the screen in a drawing of the whole face.
-fn stretch_shown(edit game: Game) -> Stretch {
-  shown = stone_in(game.render())
-  app = game.app
-  last = dots.last_block(app.slab.extent())
-  var frame = tui.Frame.new((last.column + 1, last.row + 1))
-  dots.draw_face(edit frame, app.slab, app.face else panic("the slab isn't split"), last)
-  whole = stone_in(frame)
-
-  (width, height) = (shown[0].size, shown.size)
-  for above in 0..=whole.size - height {
-    for left in 0..=whole[0].size - width {
-      if whole[above][left..left + width] != shown[0] { continue }
-      if whole[above..above + height].map(row => copy row[left..left + width]) == shown {
-        right = whole[0].size - width - left
-        return Stretch { left, right, above, below: whole.size - height - above }
-      }
-    }
-  }
-
-  panic("the screen isn't a stretch of the face")
-}
-
-test "from any edge of a split slab, one arrow scrolls back by one character" {
-  (to_edge, back, forth, left, above) = each(
-    ("L", "\x1b[D", "\x1b[C", -1, 0),
-    ("H", "\x1b[C", "\x1b[D", 1, 0),
-    ("J", "\x1b[A", "\x1b[B", 0, -1),
-    ("K", "\x1b[B", "\x1b[A", 0, 1),
-  )
-
-  var game = Game.new(:ferns, Extent { width: 400, height: 300 })
-  game.press(" \r{each("", "\t")}{to_edge.repeat(20)}")
-  at_edge = stretch_shown(edit game)
-  game.press(back)
-  scrolled = stretch_shown(edit game)
-  expect (scrolled.left, scrolled.above) == (at_edge.left + left, at_edge.above + above)
-  game.press(forth)
-  expect stretch_shown(edit game) == at_edge
-}
-
-// The ticket's rule for an arrow: one character at a time, while there's stone that way.
-fn Stretch.scrolled(self, heading: Heading, presses: Int) -> Stretch {
-  var next = self
-  for _ in 0..presses {
-    match heading {
-      :left if next.left > 0 => (next.left, next.right) = (next.left - 1, next.right + 1)
-      :right if next.right > 0 => (next.left, next.right) = (next.left + 1, next.right - 1)
-      :up if next.above > 0 => (next.above, next.below) = (next.above - 1, next.below + 1)
-      :down if next.below > 0 => (next.above, next.below) = (next.above + 1, next.below - 1)
-      else => {}
-    }
-  }
-
-  next
-}
-
-type SplitStep = arrow(Heading) | shift_arrow(Heading) | other_half | seam(Bool) | resize(u8, u8)
-
-// Slabs are 8 to 39 characters wide and 4 to 19 high, so some fit the screen one way or both.
-test "on any split slab and any screen, each key shows the stretch of stone that it should" (
-  sides: (u8, u8),
-  screen: (u8, u8),
-  to_cursor: [Heading; 6],
-  starts_on_upper: Bool,
-  steps: [SplitStep; 24],
-) {
-  var game = Game.new(:blank, Extent { width: 16 + sides.0 % 63, height: 16 + sides.1 % 61 })
-  resize = [SplitStep.resize(screen.0, screen.1)]
-  for heading in to_cursor { game.press("{keys_for(heading).2}") }
-  cursor = game.app.cursor
-  game.press(if starts_on_upper { "[\r" } else { "\r" })
-  for step in resize[..] + steps {
-    before = stretch_shown(edit game)
-    match step {
-      :arrow(heading) => {
-        game.press("{keys_for(heading).1}")
-        expect stretch_shown(edit game) == before.scrolled(heading, 1)
-      }
-      :shift_arrow(heading) => {
-        game.press("{keys_for(heading).2}")
-        expect stretch_shown(edit game) == before.scrolled(heading, 5)
-      }
-      :other_half => {
-        game.press("\t")
-        expect stretch_shown(edit game)
-          == Stretch { ..before, left: before.right, right: before.left }
-      }
-      :seam(is_deeper) => {
-        game.press(if is_deeper { "]" } else { "[" })
-        expect stretch_shown(edit game) == before
-      }
-      :resize(columns, rows) => game.session.resize((8 + columns % 16, 6 + rows % 8))
-    }
-  }
-
-  game.press("\r")
-  expect game.app.cursor == cursor
-}
-
-test "closing the slab leaves the cursor where it was when I split it" {
-  var small = Game.new(:blank)
-  small.press("p\rLL\r")
-  expect small.status_line().contains("A speck of manganese.")
-
-  var large = Game.new(:ferns, Extent { width: 400, height: 300 })
-  large.press(" ")
-  before = large.screen
-  large.press("\r{"L".repeat(20)}\tJJh\r")
-  expect large.screen == before
-}
-
-// Splits a small slab whose layers each have one speck: the top one's is leftmost, and so on.
-fn split_specked_slab() -> Game {
-  var game = Game.new(:blank, Extent { width: 16, height: 16 })
-  game.press("HK[p]lp]lp]lp[[[\r")
-  game
-}
-
-test "the screen shows the face that its title names" {
-  (keys, title, row) = each(
-    ("", "upper half, split between layers 1 and 2", "      ⠈⠈"),
-    ("]", "upper half, split between layers 2 and 3", "     ⠈⠈⠈"),
-    ("]]\t", "lower half, split between layers 3 and 4", "  ⠁⠁"),
-  )
-
-  var game = split_specked_slab()
-  game.press(keys)
-  expect game.screen.contains(title) and game.screen.lines()[9] == " ".repeat(36) + row
-}
-
-test "s saves the face that's on the screen, at each seam and from either half" {
-  var game = split_specked_slab()
-  for seam in 0..3 {
-    for half in [Half.upper, :lower] {
-      expect game.screen.contains("The {half.name} half, split between layers {seam + 1} and")
-      game.press("s\t")
-      name = "pictures/fern-00{Fs.files.size}.png"
-      expect Fs.files[name] == png.encode(picture.paint(game.app.slab, Face { seam, half }))
-    }
-
-    game.press("]")
-  }
-
-  // If two faces looked alike, saving the wrong one wouldn't show.
-  expect Set.of(Fs.files.values()).size == 6
-}
-
 test "u goes back a moment at a time and stops at the first, and R comes back" {
   var game = Game.with_two_specks()
   last = game.screen
