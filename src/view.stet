@@ -32,6 +32,12 @@ pub fn extent_to_fit(size: (Int, Int)) -> Extent {
 
 fn side_to_fit(room: Int) -> Side { room.clamp(min_side, max_side) }
 
+test extent_to_fit {
+  (80, 24)   => Extent { width: 110, height: 88 }
+  (0, 0)     => Extent { width: 16, height: 16 }
+  (900, 300) => Extent { width: 1024, height: 1024 }
+}
+
 // This runs again after every key or timer, so change the state only inside a handler.
 pub fn show(edit app: App) {
   // No key or timer damages growth, except by starting a new slab or showing another moment.
