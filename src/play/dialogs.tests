@@ -1,4 +1,5 @@
 // The list of keys, and the dialogs that ask before a slab is lost.
+import ../dots
 import ../grid { Extent }
 import ../scenes { Scene }
 import ./game { Game, escape }
@@ -23,6 +24,20 @@ test "? on a split slab lists just the keys that work there" {
   expect game.listed_keys()
     == "s | Tab | [ ] | arrows, hjkl | Enter, Esc | u, r | U, R | S | n | q | Esc close"
   expect game.screen.contains("other half") and not game.screen.contains("…")
+}
+
+test "on a split slab, Esc closes the list of keys first, and then the slab" {
+  var game = Game.new(:blank)
+  game.press(" p")
+  workbench = game.screen
+  game.press("\r")
+  split = game.screen
+  game.press("?")
+  expect game.screen != split
+  game.press(escape)
+  expect game.screen == split and split.contains("The lower half")
+  game.press(escape)
+  expect game.screen == workbench
 }
 
 test "neither time nor a tool touches the slab while it's split or a dialog is open" {
@@ -55,6 +70,17 @@ test "a new slab has the old one's size and its scene's dials, whatever the term
   game.press("n{number}")
   expect game.app.slab.extent() == extent and game.app.dials == Scene.all[number - 1].dials()
   expect game.app.slab.growth.grains.size == [16, 4, 12, 0][number - 1]
+}
+
+test "a new slab starts on the workbench, with none of the choices that I made on the old one" {
+  var game = Game.new(:blank)
+  start = game.app.cursor
+  game.press(" 5a]LpL\rn4")
+  expect not game.screen.contains("half") and not game.screen.contains("paused")
+  expect game.screen.contains("Layer 2 of 4") and game.screen.contains("Tools cut all layers")
+  game.press("p")
+  [speck] = game.app.slab.growth.grains else panic("there isn't one speck")
+  expect speck.mineral == :manganese and dots.block_of(speck.at) == start
 }
 
 test "short of the last moment, the dialogs say that S leaves out the later ones" {

@@ -1,11 +1,12 @@
 // When moments are kept and dropped, and going back and forward through them.
 import system { FakeDisk }
 import ../app { App }
+import ../dots { Block }
 import ../face { Face }
 import ../grid { Extent }
 import ../picture
 import ../png
-import ../slab
+import ../slab { Ground }
 import ../view { tick }
 import ./game { Game, saved_picture, saved_slab }
 
@@ -78,6 +79,51 @@ test "a whole stroke is one use of a tool, and a refusal is none" {
   }
 
   expect game.status_line().starts_with("Moment 1 of 4")
+}
+
+// Returns the characters and layers that have this ground. Layers count from 1, as on the panel.
+fn places_of(game: Game, ground: Ground) -> Set<(Block, Int)> {
+  Set.of(game.spots_of(ground).map(at => (dots.block_of(at), at.layer + 1)))
+}
+
+test "a stroke goes on through a change of mineral" {
+  var game = Game.new(:blank)
+  (blank, start) = (game.app.slab, game.app.cursor)
+  game.press(" cL5Lc")
+  expect places_of(game, :crack(:manganese)).has((start, 2))
+  expect places_of(game, :crack(:azurite)).has((game.app.cursor, 2))
+  game.press("u")
+  expect game.app.slab == blank and game.status_line().starts_with("Moment 1 of 2")
+}
+
+test "a stroke goes on through a change of layer" {
+  var game = Game.new(:blank)
+  (blank, start) = (game.app.slab, game.app.cursor)
+  game.press(" axl]lx")
+  along = [0, 1, 2].map(step => Block { ..start, column: start.column + step })
+  expect places_of(game, :sealed) == Set.of([(along[0], 2), (along[1], 2), (along[2], 3)])
+  game.press("u")
+  expect game.app.slab == blank and game.status_line().starts_with("Moment 1 of 2")
+}
+
+test "putting down another pen begins another stroke" {
+  var game = Game.new(:blank)
+  game.press(" cL")
+  scratched = game.app.slab
+  game.press("xJ")
+  expect game.status_line().starts_with("Sealing")
+  expect game.count(:crack(:manganese)) > 0 and game.count(:sealed) > 0
+  game.press("u")
+  expect game.app.slab == scratched and game.count(:sealed) == 0
+  expect game.status_line().starts_with("Moment 2 of 3")
+}
+
+test "another tool keeps its own moment in the middle of a stroke, which then goes on" {
+  var game = Game.new(:blank)
+  game.press(" cl")
+  scratched = game.app.slab
+  game.press("{each("p", "o", "5f", "5F")}llu")
+  expect game.app.slab == scratched and game.status_line().starts_with("Moment 2 of 3")
 }
 
 test "a moment is kept after each second of running, however slow its frames are" {

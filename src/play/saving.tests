@@ -1,6 +1,10 @@
 // What S and Ctrl-C save, and what they say. src/main.tests has the Ctrl-C that ends the program.
+import codec
+import sha256
 import system { FakeDisk }
-import ./game { Game, saved_slab }
+import ../app { App }
+import ../view
+import ./game { Game, saved_picture, saved_slab }
 
 with Fs, Disk = FakeDisk.new()
 
@@ -27,6 +31,18 @@ test "S saves the moment shown and my dials, even when split or asking, and drop
   expect game.app.dialog == dialog and game.app.history.moments.size == 3
 }
 
+// Players have such files, so a seed has to go on giving just these bytes.
+test "the finished ferns, with a dyed frond, give the same picture and slab as ever" {
+  set_time_limit(120s)
+  var game = Game.new(:ferns)
+  game.run_dry()
+  game.press("J3d\rsS")
+  expect codec.hex(sha256.sha256(saved_picture(1)))
+    == "680eaed50a7ce67777678a72775ae7b83fe970ca67ee1d52c3ff313bdcbe15b4"
+  expect codec.hex(sha256.sha256(Fs.files["slabs/slab-001.stone"]))
+    == "c3a9b37258df084e864db1f10d961b29f353f8a8aee97b2cdf38d246bce204b8"
+}
+
 test "if slabs is a plain file, S says why it didn't save, and play goes on" {
   Fs.files["slabs"] = copy "mine".bytes
   var game = Game.new(:blank)
@@ -47,4 +63,24 @@ test "a Ctrl-C that can't save stops the growth, and its message lasts until the
   expect game.app.slab == before and not game.session.has_quit()
   game.press("S")
   expect game.status_line() == `Not saved: "slabs": it isn't a folder`
+}
+
+test "a Ctrl-C that can't save leaves a split slab split, on the same face" {
+  Fs.files["slabs"] = copy "mine".bytes
+  var game = Game.new(:blank)
+  game.press("p\r]\t\x03")
+  expect not game.session.has_quit()
+  expect game.status_line() == `Not saved: "slabs": it isn't a folder. Press q to quit anyway.`
+  game.press("l")
+  expect game.status_line() == "The upper half, split between layers 2 and 3."
+  game.press("\r")
+  expect game.screen.contains("paused")
+}
+
+test "on a narrow screen, the reason that Ctrl-C couldn't save has the last line to itself" {
+  Fs.files["slabs"] = copy "mine".bytes
+  var game = Game.of(App.new(:blank, view.extent_to_fit((50, 24)), 1), (50, 24))
+  game.press("p\x03")
+  expect game.screen.lines()[22..]
+    == ["Press q to quit anyway.", `Not saved: "slabs": it isn't a folder`]
 }
