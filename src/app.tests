@@ -1,3 +1,5 @@
+import ./staging { place_particles }
+
 const extent = Extent { width: 32, height: 32 }
 
 test "a tick grows the slab by the dials as the player has set them" (turns: [i8; 6], seed: u8) {
@@ -277,9 +279,7 @@ test "the count of dyed cells has commas" {
   expect app.slab.plant(tip, :rust)
   for _ in 0..1000 {
     next = tip.moved(1, 0)
-    app.slab.carve(next, :crack(:rust))
-    app.slab.release(next)
-    app.slab.carve(next, :stone)
+    place_particles(edit app.slab, next, :rust)
     expect app.slab.stick(0, tip)
     tip = next
   }

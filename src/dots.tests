@@ -1,6 +1,7 @@
 import ./face { Half, Seam }
 import ./grid { Side }
 import ./mineral { Mineral }
+import ./staging { place_particles }
 
 const extent = Extent { width: 16, height: 16 }
 
@@ -45,9 +46,7 @@ test "particles show only in their own layer, and a pore in the two that it join
   (layer, expected) = each((0, "   °"), (1, " ⠁ °"), (2, ""))
   var slab = Slab.new(extent), frame = Frame.new((8, 4))
   at = Spot { x: 2, y: 0, layer: 1 }
-  slab.carve(at, :crack(:rust))
-  slab.release(at)
-  slab.carve(at, :stone)
+  place_particles(edit slab, at, :rust)
   slab.drill(Spot { x: 6, y: 0, layer: 0 })
   draw_layer(edit frame, slab, layer, Block { column: 0, row: 0 }, true)
   expect frame.text().lines()[0] == expected
@@ -64,9 +63,7 @@ test "a deposit is drawn in its own mineral's ink, and not its speck's" {
   mineral = each(Mineral.rust, Mineral.ochre)
   var slab = Slab.new(extent), frame = Frame.new((8, 4))
   at = Spot { x: 2, y: 0, layer: 0 }
-  slab.carve(at, :crack(mineral))
-  slab.release(at)
-  slab.carve(at, :stone)
+  place_particles(edit slab, at, mineral)
   expect slab.plant(at.moved(-1, 0), :manganese) and slab.stick(0, at.moved(-1, 0))
   draw_layer(edit frame, slab, 0, Block { column: 0, row: 0 }, false)
   expect color_of(frame, "⠈") == terminal_color(palette.ink(:manganese))

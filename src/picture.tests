@@ -1,6 +1,7 @@
 import crc
 import random
 import ./mineral { Mineral }
+import ./staging { place_particles }
 
 // A long, thin slab has few pixels, which keeps these tests quick.
 const extent = Extent { width: 400, height: 16 }
@@ -49,9 +50,7 @@ fn fern(minerals: [Mineral]) -> Slab {
   expect slab.plant(Spot { x: 100, y: 8, layer: 1 }, minerals[0])
   for index, mineral in minerals[1..] {
     at = Spot { x: 101 + index, y: 8, layer: 1 }
-    slab.carve(at, :crack(mineral))
-    slab.release(at)
-    slab.carve(at, :stone)
+    place_particles(edit slab, at, mineral)
     expect slab.stick(0, at.moved(-1, 0))
   }
 
@@ -130,9 +129,7 @@ fn crowded(size: Extent) -> Slab {
       1 => slab.carve(at, :sealed)
       2..=7 => slab.carve(at, :dry_crack)
       8..=49 => {
-        slab.carve(at, :crack(mineral))
-        slab.release(at)
-        slab.carve(at, :stone)
+        place_particles(edit slab, at, mineral)
         if not neighbors.any(((x, y, _)) => slab.stick(0, at.moved(x, y))) { slab.wash_out(0) }
       }
       else => {}

@@ -1,5 +1,6 @@
 import ./dials { Heading, Notch }
 import ./grid { Extent, layer_count }
+import ./staging { place_particles }
 
 const side = 48
 const speck = Spot { x: 24, y: 40, layer: 1 }
@@ -136,19 +137,12 @@ test "a short crack lets in less than a long one" {
   expect 0 < 5 * grown(short, Dials {}, 100).released < grown(garden(), Dials {}, 100).released
 }
 
-// Puts particles of rust in plain stone, and leaves no crack.
-fn add_swarm(edit slab: Slab, at: Spot, count: Int) {
-  slab.carve(at, :crack(:rust))
-  for _ in 0..count { slab.release(at) }
-  slab.carve(at, :stone)
-}
-
 const center = Spot { x: 50, y: 50, layer: 1 }
 
 // A slab that's so wide that its swarm of 1,000 won't reach an edge.
 fn open_stone() -> Slab {
   var slab = Slab.new(Extent { width: 100, height: 100 })
-  add_swarm(edit slab, center, 1000)
+  place_particles(edit slab, center, :rust, 1000)
   slab
 }
 
@@ -180,7 +174,7 @@ test "a weaker current carries particles less far, and with none they favor no w
 test "each particle takes one step at a time, even while others leave" {
   steps = each(1..=6)
   var slab = Slab.new(Extent { width: 16, height: 16 })
-  add_swarm(edit slab, Spot { x: 1, y: 1, layer: 0 }, 500)
+  place_particles(edit slab, Spot { x: 1, y: 1, layer: 0 }, :rust, 500)
   slab = grown(slab, Dials {}, steps)
   expect slab.washed_out > 0 and not slab.particles.is_empty()
   expect slab.particles.all(particle => (particle.at.x + particle.at.y) % 2 == steps % 2)
@@ -219,7 +213,7 @@ fn sticks_toward(x: Int, y: Int, layers: Int, pores: Notch) -> Bool {
   var slab = garden(), rng = random.new(1)
   at = speck.moved(-x, -y, -layers)
   for layer in 0..layer_count { slab.drill(Spot { ..at, layer }) }
-  add_swarm(edit slab, at, 30)
+  place_particles(edit slab, at, :rust, 30)
   for index in reverse 0..30 {
     try_sticking(edit slab, index, Dials { texture: 0, pores }, edit rng)
   }
@@ -240,7 +234,7 @@ test "a particle between two ferns is as likely to join one as the other" {
   for y in 0..400 by 2 {
     expect slab.plant(Spot { x: 4, y, layer: 0 }, :rust)
       and slab.plant(Spot { x: 6, y, layer: 0 }, :rust)
-    add_swarm(edit slab, Spot { x: 5, y, layer: 0 }, 1)
+    place_particles(edit slab, Spot { x: 5, y, layer: 0 }, :rust, 1)
     while not slab.particles.is_empty() { try_sticking(edit slab, 0, Dials {}, edit rng) }
   }
 

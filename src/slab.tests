@@ -1,3 +1,5 @@
+import ./staging { place_particles }
+
 const extent = Extent { width: 16, height: 16 }
 const middle = Spot { x: 8, y: 8, layer: 1 }
 
@@ -28,9 +30,7 @@ test "the bottom layer has nothing to drill into" {
 // Returns a slab with one particle of rust, in plain stone in the middle.
 fn with_particle() -> Slab {
   var slab = Slab.new(extent)
-  slab.carve(middle, :crack(:rust))
-  slab.release(middle)
-  slab.carve(middle, :stone)
+  place_particles(edit slab, middle, :rust)
   slab
 }
 
@@ -73,9 +73,7 @@ fn with_three_particles() -> Slab {
   var slab = Slab.new(extent)
   for y, mineral in [Mineral.rust, :azurite, :erythrite] {
     at = Spot { x: 0, y, layer: 1 }
-    slab.carve(at, :crack(mineral))
-    slab.release(at)
-    slab.carve(at, :stone)
+    place_particles(edit slab, at, mineral)
   }
 
   slab
