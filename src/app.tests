@@ -63,8 +63,8 @@ test "any stroke scratches one crack, in just the blocks that the cursor passes"
   expect cracks.all(at => app.slab.ground(at) == :crack(:azurite))
 }
 
-// The ticket's order for feeding, in which the lowest comes first. A cell's own middle is half a
-// cell from its corner.
+// A model of which crack `f` feeds: the one of lowest rank. A cell's own middle is half a cell from
+// its corner.
 fn feeding_rank(cursor: Block, at: Spot) -> (Bool, F64, Int, Int) {
   across = F64(at.x) + 0.5 - (F64(cursor.column) + 0.5) * 2.0
   down = F64(at.y) + 0.5 - (F64(cursor.row) + 0.5) * 4.0
@@ -126,7 +126,7 @@ data State { slab: Slab, luck: (u64, u64, u64, u64) }
 
 fn App.state(self) -> State { State { slab: @slab, luck: @rng.stand_in() } }
 
-// The ticket's rules for moments, with a whole copy of the slab for each.
+// A model of the moments, with a whole copy of the slab for each.
 type Model {
   kept: List<State>,
   present: State,
@@ -229,7 +229,7 @@ test "moments agree with a plain list of slabs" (actions: [Action; 30], seed: u8
   }
 }
 
-// The ticket's rule for dyeing, by following each grain back to its speck.
+// A model of dyeing, which follows each grain back to its speck.
 fn plainly_dyed(app: App) -> slab.Parts {
   growth = app.slab.growth
   var grains = copy growth.grains

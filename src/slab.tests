@@ -167,32 +167,55 @@ test "a slab is assembled from its parts" {
   expect slab.ground(middle.moved(0, 1)) == :sealed and slab.pores.get(middle) == true
 }
 
+// Ways to break each law, in the sample's parts.
+type Breach =
+  // A deposit grew from an earlier grain, which is beside it and accepts its mineral.
+  | deposit_is_its_own_parent
+  | parent_is_missing
+  | parent_is_not_beside_it
+  | parent_is_of_another_family
+  // A grain names the speck that it traces back to.
+  | deposit_names_the_wrong_speck
+  | speck_names_another_speck
+  // A grain has a cell of plain stone to itself.
+  | grain_is_in_a_seal
+  | grains_share_a_cell
+  | grain_is_outside_the_slab
+  // Growth changes layers only through a pore, and a pore joins two cells of the slab.
+  | layers_are_joined_with_no_pore
+  | pore_is_in_the_bottom_layer
+  | pores_are_of_another_size
+  // No particle is in sealed stone, or outside the slab.
+  | particle_is_in_a_seal
+  | particle_is_outside_the_slab
+  // Particles released equal those wandering, stuck and washed out, and no count is negative.
+  | too_many_were_released
+  | too_few_are_wandering
+  | washed_out_is_negative
+  | released_is_negative
+
 test "parts that break any law are refused" {
   var parts = sample_parts()
-  match each(0..=17) {
-    0 => parts.grains[1].parent = 1
-    1 => parts.grains[1].parent = 9
-    2 => parts.grains[1].speck = 1
-    3 => parts.grains[1].mineral = :azurite
-    4 => parts.grains[1].at = middle.moved(2, 0)
-    5 => parts.grains[1].at = middle.moved(0, 1)
-    6 => parts.grains[1].at = parts.grains[2].at
-    7 => parts.grains.push(Grain {
-      at: middle.moved(-4, 0),
-      mineral: :rust,
-      parent: none,
-      speck: 0,
-    })
-    8 => parts.grains.push(Grain { at: middle.moved(8, 0), mineral: :rust, parent: none, speck: 3 })
-    9 => parts.pores.set(middle, false)
-    10 => parts.pores.set(middle.moved(0, 0, 2), true)
-    11 => parts.pores = Grid.filled(Extent { width: 17, height: 16 }, false)
-    12 => parts.particles[0].at = middle.moved(0, 1)
-    13 => parts.particles[0].at = middle.moved(0, 8)
-    14 => parts.released += 1
-    15 => parts.particles.clear()
-    16 => (parts.released, parts.washed_out) = (2, -1)
-    else => parts.released = Int.min_value()
+  new_speck = Grain { at: middle.moved(-4, 0), mineral: :rust, parent: none, speck: 3 }
+  match each(Breach.all) {
+    :deposit_is_its_own_parent => parts.grains[1].parent = 1
+    :parent_is_missing => parts.grains[1].parent = 9
+    :parent_is_not_beside_it => parts.grains[1].at = middle.moved(2, 0)
+    :parent_is_of_another_family => parts.grains[1].mineral = :azurite
+    :deposit_names_the_wrong_speck => parts.grains[1].speck = 1
+    :speck_names_another_speck => parts.grains.push(Grain { ..new_speck, speck: 0 })
+    :grain_is_in_a_seal => parts.grains[1].at = middle.moved(0, 1)
+    :grains_share_a_cell => parts.grains[1].at = parts.grains[2].at
+    :grain_is_outside_the_slab => parts.grains.push(Grain { ..new_speck, at: middle.moved(8, 0) })
+    :layers_are_joined_with_no_pore => parts.pores.set(middle, false)
+    :pore_is_in_the_bottom_layer => parts.pores.set(middle.moved(0, 0, 2), true)
+    :pores_are_of_another_size => parts.pores = Grid.filled(Extent { width: 17, height: 16 }, false)
+    :particle_is_in_a_seal => parts.particles[0].at = middle.moved(0, 1)
+    :particle_is_outside_the_slab => parts.particles[0].at = middle.moved(0, 8)
+    :too_many_were_released => parts.released += 1
+    :too_few_are_wandering => parts.particles.clear()
+    :washed_out_is_negative => (parts.released, parts.washed_out) = (2, -1)
+    :released_is_negative => parts.released = Int.min_value()
   }
 
   expect Slab.assemble(parts) is none
