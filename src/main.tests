@@ -14,6 +14,67 @@ with Env = FakeEnv.new(),
   Stdout, Console = FakeStdout.new(),
   Terminal = FakeTerminal.new()
 
+const blank: List<Text> = ["--scene", "blank"]
+const small_blank: List<Text> = ["--scene", "blank", "--width", "48", "--height", "16"]
+const smallest_ferns: List<Text> = ["--width", "16", "--height", "16"]
+
+// `printed` is what came out once the terminal had been put back.
+data Exit { code: u8, printed: Text = "" }
+
+fn interrupted(printed: Str) -> Exit { Exit { code: 130, printed } }
+
+// Runs main and types each turn's keys, two seconds apart. The last turn has to end the game. After
+// each of the others, this calls `look` with that turn's position.
+fn play(turns: [Text], arguments: List<Text> = blank, look: fn(Int) = do_nothing) -> Exit {
+  run_as_written()
+  Env.arguments = arguments
+  for index, keys in turns { Stdin.after(2s * (index + 1), keys) }
+  (code, _) = tasks.all(
+    () => main(),
+    () => {
+      _ = tasks.sleep(1s)
+      for index in 0..turns.size - 1 {
+        _ = tasks.sleep(2s)
+        look(index)
+      }
+    },
+  )
+
+  Exit { code, printed: printed_at_exit() }
+}
+
+fn do_nothing(_turn: Int) {}
+
+// Returns what the terminal shows, or what it showed just before it was put back.
+fn last_screen() -> Text {
+  var pane = tui.Pane.new(80, 24, 0)
+  _ = pane.push(Stdout.out.cut_bytes("\x1b[?1049l").0)
+  pane.frame(0).text()
+}
+
+fn printed_at_exit() -> Text {
+  expect Terminal.mode is :normal
+  (_, some(printed)) = Stdout.out.cut_bytes("\x1b[?1049l") else panic("the screen wasn't left")
+  var pane = tui.Pane.new(80, 24, 0)
+  _ = pane.push(printed.replace("\n", "\r\n"))  // as a terminal does once it isn't raw
+  pane.frame(0).text().trim()
+}
+
+// Returns how many specks each saved slab has, in the order of their names.
+fn saved_specks() -> List<Int> {
+  Fs.files.keys()
+    .sorted()
+    .map(name => Int(stone_file.decode(Fs.files[name]).slab.growth.grains.size))
+}
+
+fn saved_moss() -> List<u8> {
+  var app = App.new(:moss, Extent { width: 40, height: 20 }, 1)
+  for _ in 0..3 { app.tick() }
+  app.to_file()
+}
+
+// Starting and ending
+
 test "q and y quit, and the terminal is put back" {
   // If the q were lost, the program would rightly keep running.
   run_as_written()
@@ -40,26 +101,22 @@ test "it says so if there's no terminal" {
   expect main() == 1 and Log.lines.any(line => line.contains("can't use the terminal"))
 }
 
-test "a slab that's too large or too small is refused" {
-  Env.arguments = ["--width", each("15", "1025")]
-  expect main() == 2
-}
-
-// Returns what the terminal showed just before it was put back.
-fn last_screen() -> Text {
-  var pane = tui.Pane.new(80, 24, 0)
-  _ = pane.push(Stdout.out.cut_bytes("\x1b[?1049l").0)
-  pane.frame(0).text()
-}
-
-// Splits a small slab, presses these keys and stops the program.
-fn split_and_press(keys: Str) {
+test "the end of input isn't Ctrl-C, and neither saves nor keeps the game open" {
   run_as_written()
-  Env.arguments = ["--width", "16", "--height", "16"]
-  Stdin.after(200ms, "\r{keys}")
-  Signals.after(400ms, :term)  // A key would clear the notice.
-  _ = main()
+  Stdin.stays_open = false
+  Stdin.after(200ms, "p")
+  expect main() == 130 and Fs.files.is_empty()
 }
+
+test "neither quitting nor a signal saves the slab" {
+  run_as_written()
+  Stdin.after(200ms, each("p", "pqy"))
+  Signals.after(400ms, :term)
+  _ = main()
+  expect Fs.files.is_empty() and not Stdout.out.contains("Not saved")
+}
+
+// Options
 
 test "the options choose the scene, the sides and the seed" {
   options = Options { scene: :moss, width: 40, height: 20, seed: 7, open: none }
@@ -76,39 +133,14 @@ test "a side that isn't given fits the terminal" {
   expect first_slab(tall, (80, 24)).slab.extent() == Extent { width: 110, height: 300 }
 }
 
-test "each picture gets a new name, and files that were there are left alone" {
-  Fs.files["pictures/fern-002.png"] = copy "mine".bytes
-  split_and_press("ss")
-  expect Fs.files["pictures/fern-002.png"] == "mine" and Fs.files.size == 3
-  expect Fs.files["pictures/fern-001.png"][1..4] == "PNG"
-  expect Fs.files["pictures/fern-003.png"] == Fs.files["pictures/fern-001.png"]
-  expect last_screen().contains("Saved pictures/fern-003.png")
-}
-
-test "a picture that can't be saved says so" {
-  Fs.free_bytes = 0
-  split_and_press("s")
-  expect last_screen().contains("Not saved") and Fs.files.is_empty()
-}
-
-test "a file where the folder should be is an error, and is left alone" {
-  Fs.files["pictures"] = copy "mine".bytes
-  split_and_press("s")
-  expect last_screen().contains("Not saved") and Fs.files["pictures"] == "mine"
-}
-
-fn saved_moss() -> List<u8> {
-  var app = App.new(:moss, Extent { width: 40, height: 20 }, 1)
-  for _ in 0..3 { app.tick() }
-  app.to_file()
+test "a slab that's too large or too small is refused" {
+  Env.arguments = ["--width", each("15", "1025")]
+  expect main() == 2
 }
 
 test "--open starts paused on the saved slab, and saving it again gives the same file" {
-  run_as_written()
   Fs.files["mine.stone"] = saved_moss()
-  Env.arguments = ["--open", "mine.stone"]
-  Stdin.after(2s, "uSqy")
-  expect main() == 0 and last_screen().contains("paused")
+  expect play(["uSqy"], ["--open", "mine.stone"]).code == 0 and last_screen().contains("paused")
   expect Fs.files["slabs/slab-001.stone"] == Fs.files["mine.stone"]
 }
 
@@ -135,25 +167,35 @@ test "--open can't go with an option that describes a new slab" {
   expect main() == 2 and Log.lines[0].contains("--open can't go with")
 }
 
-// Types these keys and then Ctrl-C, and returns what's printed once the terminal has been put back.
-fn interrupt_after(keys: Str, arguments: List<Text> = ["--scene", "blank"]) -> Text {
-  run_as_written()
-  Env.arguments = arguments
-  Stdin.after(2s, "{keys}\x03")
-  expect main() == 130
-  printed_at_exit()
+// Pictures
+
+test "each picture gets a new name, and files that were there are left alone" {
+  Fs.files["pictures/fern-002.png"] = copy "mine".bytes
+  _ = play(["\rss", "qy"], smallest_ferns, _ => {
+    expect last_screen().contains("Saved pictures/fern-003.png")
+  })
+
+  expect Fs.files["pictures/fern-002.png"] == "mine" and Fs.files.size == 3
+  expect Fs.files["pictures/fern-001.png"][1..4] == "PNG"
+  expect Fs.files["pictures/fern-003.png"] == Fs.files["pictures/fern-001.png"]
 }
 
-fn printed_at_exit() -> Text {
-  expect Terminal.mode is :normal
-  (_, some(printed)) = Stdout.out.cut_bytes("\x1b[?1049l") else panic("the screen wasn't left")
-  var pane = tui.Pane.new(80, 24, 0)
-  _ = pane.push(printed.replace("\n", "\r\n"))  // as a terminal does once it isn't raw
-  pane.frame(0).text().trim()
+test "a picture that can't be saved says so" {
+  Fs.free_bytes = 0
+  _ = play(["\rs", "qy"], smallest_ferns, _ => { expect last_screen().contains("Not saved") })
+  expect Fs.files.is_empty()
 }
+
+test "a file where the folder should be is an error, and is left alone" {
+  Fs.files["pictures"] = copy "mine".bytes
+  _ = play(["\rs", "qy"], smallest_ferns, _ => { expect last_screen().contains("Not saved") })
+  expect Fs.files["pictures"] == "mine"
+}
+
+// What Ctrl-C saves
 
 test "Ctrl-C saves what a tool has changed, wherever I am, and says where" {
-  expect interrupt_after("p{each("", "\r", "q", "n", "?")}") == "Saved slabs/slab-001.stone"
+  expect play(["p{each("", "\r", "q", "n", "?")}\x03"]) == interrupted("Saved slabs/slab-001.stone")
   expect stone_file.decode(Fs.files["slabs/slab-001.stone"]).slab.growth.grains.size == 1
 }
 
@@ -177,39 +219,38 @@ test "Ctrl-C saves only if a tool has changed the slab since it was started or s
     ("pSl2d", 1, 0),
   )
 
-  expect interrupt_after(keys).count("Saved") == saves
+  exit = play(["{keys}\x03"])
+  expect exit.code == 130 and exit.printed.count("Saved") == saves
   expect Fs.files.size == saved_before + saves
 }
 
+test "Ctrl-C doesn't save a slab that I only watched" {
+  Fs.files["mine.stone"] = saved_moss()
+  arguments: List<Text> = each(["--scene", "ferns"], ["--open", "mine.stone"])
+  expect play([" \x03"], arguments) == interrupted("") and Fs.files.size == 1
+}
+
 test "a dye is unsaved work" {
-  expect interrupt_after("pS2d") == "Saved slabs/slab-002.stone"
+  expect play(["pS2d\x03"]) == interrupted("Saved slabs/slab-002.stone")
   grains = stone_file.decode(Fs.files["slabs/slab-002.stone"]).slab.growth.grains
   expect grains.map(grain => grain.mineral.name) == ["rust"]
 }
 
 test "saving an earlier moment doesn't count as saving my work" {
-  expect interrupt_after("pu{each("", "\r")}SR") == "Saved slabs/slab-002.stone"
+  expect play(["pu{each("", "\r")}SR\x03"]) == interrupted("Saved slabs/slab-002.stone")
   expect stone_file.decode(Fs.files["slabs/slab-001.stone"]).slab.growth.grains.is_empty()
   expect stone_file.decode(Fs.files["slabs/slab-002.stone"]).slab.growth.grains.size == 1
 }
 
-// Returns how many specks each saved slab has, in the order of their names.
-fn saved_specks() -> List<Int> {
-  Fs.files.keys()
-    .sorted()
-    .map(name => Int(stone_file.decode(Fs.files[name]).slab.growth.grains.size))
-}
-
-const both_saved = "Saved slabs/slab-001.stone\nSaved slabs/slab-002.stone, the last moment"
-
 test "short of the last moment, Ctrl-C saves the moment shown and then the last" {
   (keys, specks) = each(("pu", [0, 1]), ("pLpLpUr", [1, 3]))
-  expect interrupt_after(keys) == both_saved and saved_specks() == specks
+  printed = "Saved slabs/slab-001.stone\nSaved slabs/slab-002.stone, the last moment"
+  expect play(["{keys}\x03"]) == interrupted(printed) and saved_specks() == specks
 }
 
 test "Ctrl-C doesn't save the last moment twice" {
   (keys, printed) = each(("puR", "Saved slabs/slab-001.stone"), ("pSu", ""))
-  expect interrupt_after(keys) == printed and saved_specks() == [1]
+  expect play(["{keys}\x03"]) == interrupted(printed) and saved_specks() == [1]
 }
 
 table Action | keys: Str {
@@ -253,14 +294,12 @@ table Place | keys: Str {
   quit      | "q"
 }
 
-const small_blank: List<Text> = ["--scene", "blank", "--width", "48", "--height", "16"]
-
 test "whatever I've done, Ctrl-C leaves my last moment in a file" (
   actions: [Action; 8],
   place: Place,
 ) {
   keys = actions.map(action => action.keys).join("") + place.keys
-  printed = interrupt_after(keys, small_blank)
+  exit = play(["{keys}\x03"], small_blank)
   model = Model.after(actions)
   if model.is_unsaved { expect saved_specks().last() == model.last }
 
@@ -278,34 +317,10 @@ test "whatever I've done, Ctrl-C leaves my last moment in a file" (
     "Saved slabs/slab-{number.zero_pad(3)}.stone{["", ", the last moment"][index]}"
   })
 
-  expect printed == lines.join("\n")
+  expect exit == interrupted(lines.join("\n"))
 }
 
-test "Ctrl-C doesn't save a slab that I only watched" {
-  Fs.files["mine.stone"] = saved_moss()
-  arguments: List<Text> = each(["--scene", "ferns"], ["--open", "mine.stone"])
-  expect interrupt_after(" ", arguments) == "" and Fs.files.size == 1
-}
-
-// Types each of these in turn, a second apart, and calls `look` with its position between them.
-// Returns the exit code.
-fn play(turns: [Text], look: fn(Int), arguments: List<Text> = ["--scene", "blank"]) -> u8 {
-  run_as_written()
-  Env.arguments = arguments
-  for index, keys in turns { Stdin.after(1s * (index + 1), keys) }
-  (code, _) = tasks.all(
-    () => main(),
-    () => {
-      _ = tasks.sleep(500ms)
-      for index in 0..turns.size - 1 {
-        _ = tasks.sleep(1s)
-        look(index)
-      }
-    },
-  )
-
-  code
-}
+// When Ctrl-C can't save
 
 fn expect_refusal_to_quit() {
   screen = last_screen()
@@ -315,23 +330,23 @@ fn expect_refusal_to_quit() {
 
 test "if Ctrl-C can't save, the game stays open, and each further Ctrl-C tries again" {
   Fs.files["slabs"] = copy "mine".bytes
-  code = play(["p{each("?", "S")}\x03", "\x03", "\x03"], turn => {
+  exit = play(["p{each("?", "S")}\x03", "\x03", "\x03"], blank, turn => {
     expect_refusal_to_quit()
     expect Fs.files["slabs"] == "mine"
     if turn == 1 { _ = Fs.files.swap_remove("slabs") }
   })
 
-  expect code == 130 and printed_at_exit() == "Saved slabs/slab-001.stone" and saved_specks() == [1]
+  expect exit == interrupted("Saved slabs/slab-001.stone") and saved_specks() == [1]
 }
 
 test "if Ctrl-C can't save, q and y still quit" {
   Fs.files["slabs"] = copy "mine".bytes
-  expect play(["p?\x03", "qy"], _ => expect_refusal_to_quit()) == 0 and printed_at_exit() == ""
+  expect play(["p?\x03", "qy"], blank, _ => expect_refusal_to_quit()) == Exit { code: 0 }
 }
 
 test "with nothing unsaved, Ctrl-C quits though it couldn't have saved" {
   Fs.files["slabs"] = copy "mine".bytes
-  expect interrupt_after("") == ""
+  expect play(["\x03"]) == interrupted("")
 }
 
 test "wherever the disk fails, Ctrl-C doesn't end the game until my last moment is in a file" {
@@ -340,7 +355,7 @@ test "wherever the disk fails, Ctrl-C doesn't end the game until my last moment 
   keys = actions.map(action => action.keys).join("") + place.keys
 
   // If it's still open, this saves the moment shown, the first and the last.
-  code = play([keys, "\x03", "SUSRSqy"], arguments: small_blank, turn => {
+  exit = play([keys, "\x03", "SUSRSqy"], small_blank, turn => {
     if turn == 0 {
       Disk.failing_changes = [changes_that_work]
     } else if Terminal.mode is not :normal {
@@ -353,8 +368,8 @@ test "wherever the disk fails, Ctrl-C doesn't end the game until my last moment 
   })
 
   expect saved_specks().last() == model.last
-  has_failed = code == 0  // Only a game that stayed open reads the q.
-  expect has_failed or code == 130
+  has_failed = exit.code == 0  // Only a game that stayed open reads the q.
+  expect has_failed or exit.code == 130
   if has_failed {
     expect saved_specks().last_items(3) == [model.shown, 0, model.last]
   }
@@ -362,19 +377,4 @@ test "wherever the disk fails, Ctrl-C doesn't end the game until my last moment 
   // The range of faults goes past the end of the last save.
   if changes_that_work == 0 { expect has_failed }
   if changes_that_work == 19 { expect not has_failed }
-}
-
-test "the end of input isn't Ctrl-C, and neither saves nor keeps the game open" {
-  run_as_written()
-  Stdin.stays_open = false
-  Stdin.after(200ms, "p")
-  expect main() == 130 and Fs.files.is_empty()
-}
-
-test "neither quitting nor a signal saves the slab" {
-  run_as_written()
-  Stdin.after(200ms, each("p", "pqy"))
-  Signals.after(400ms, :term)
-  _ = main()
-  expect Fs.files.is_empty() and not Stdout.out.contains("Not saved")
 }
