@@ -1,9 +1,10 @@
 // The state of a game, and what the player can do to it.
 import random { Rng }
+import ./blocks { Block, Span, block_height, block_width }
 import ./dials { Dial, Dials, Heading }
-import ./dots { Block }
+import ./dots
 import ./face { Face, Seam }
-import ./grid { Extent, Layer, Spot, all_layers }
+import ./grid { Extent, Layer, Point, Spot, all_layers }
 import ./history { History, Move, has_kept, has_only_looked }
 import ./mineral { Mineral }
 import ./scenes { Scene }
@@ -12,7 +13,7 @@ import ./slab { Ground, Slab, has_same_seals, keeps_growth, keeps_shapes, only_d
 import ./snapshot { holds_one_slab }
 import ./stone_file { Opened }
 import ./stopwatch { Stopwatch }
-import ./tools { Point }
+import ./tools
 
 // A pen that's down works on each block that the cursor passes.
 pub table Pen | title: Str {
@@ -162,8 +163,7 @@ pub fn App.open(take file: Opened) -> App {
 }
 
 fn App.start(take slab: Slab, rng: Rng, dials: Dials) -> App {
-  last = dots.last_block(slab.extent())
-  cursor = Block { column: last.column / 2, row: last.row / 2 }
+  cursor = Span.of_slab(slab.extent()).middle()
   history = History.new(slab, rng)
   App { slab, history, dials, cursor, rng }
 }
@@ -282,14 +282,14 @@ pub fn App.turn_dial(edit self, by: Int) {
 }
 
 // Moves the cursor this many blocks in one direction, or as far as the slab's edge.
-pub fn App.move_cursor(edit self, heading: Heading, blocks: Int) {
+pub fn App.move_cursor(edit self, heading: Heading, distance: Int) {
   claim @pen == old @pen
   claim if @pen is none { @slab == old @slab }
   claim if @pen == :scratch { has_same_seals(old @slab, @slab) }
   claim stays_on_path(old @slab, @slab, old @cursor, @cursor)
 
-  last = dots.last_block(@slab.extent())
-  for _ in 0..blocks {
+  span = Span.of_slab(@slab.extent())
+  for _ in 0..distance {
     // The cursor never turns back, so the path only grows.
     invariant (@cursor.column - old @cursor.column).sign() == heading.step.x
       or @cursor.column == old @cursor.column
@@ -299,7 +299,7 @@ pub fn App.move_cursor(edit self, heading: Heading, blocks: Int) {
     invariant is_stroke(old self, self, @ink())
 
     next = Block { column: @cursor.column + heading.step.x, row: @cursor.row + heading.step.y }
-    if not (0 <= next.column <= last.column and 0 <= next.row <= last.row) { return }
+    if not span.has(next) { return }
     previous = replace(edit @cursor, next)
     @use_pen(previous)
   }
@@ -396,8 +396,8 @@ spec fn App.ink(self) -> Ground {
 }
 
 spec fn App.is_under_pen(self, at: Spot) -> Bool {
-  0 <= at.x - @cursor.column * dots.block_width < dots.block_width
-    and 0 <= at.y - @cursor.row * dots.block_height < dots.block_height
+  0 <= at.x - @cursor.column * block_width < block_width
+    and 0 <= at.y - @cursor.row * block_height < block_height
     and (@cuts_all_layers or at.layer == @layer)
 }
 
@@ -486,11 +486,11 @@ pub fn App.split(edit self) {
 }
 
 // Scrolls the split slab. `room` is the columns and rows that the screen has for it.
-pub fn App.scroll(edit self, heading: Heading, blocks: Int, room: (Size, Size)) {
-  last = dots.last_block(@slab.extent())
+pub fn App.scroll(edit self, heading: Heading, distance: Int, room: (Size, Size)) {
+  span = Span.of_slab(@slab.extent())
   @focus = Block {
-    column: dots.scrolled(@focus.column, heading.step.x * blocks, last.column + 1, room.0),
-    row: dots.scrolled(@focus.row, heading.step.y * blocks, last.row + 1, room.1),
+    column: dots.scrolled(@focus.column, heading.step.x * distance, span.columns, room.0),
+    row: dots.scrolled(@focus.row, heading.step.y * distance, span.rows, room.1),
   }
 }
 
@@ -503,7 +503,7 @@ pub fn App.change_seam(edit self, by: Int) {
 
 pub fn App.show_other_half(edit self, columns: Size) {
   @face = @face.map(shown => shown.opposite())
-  @focus.column = dots.mirrored(@focus.column, dots.last_block(@slab.extent()).column + 1, columns)
+  @focus.column = dots.mirrored(@focus.column, Span.of_slab(@slab.extent()).columns, columns)
 }
 
 pub fn App.close_slab(edit self) { @face = none }

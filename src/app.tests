@@ -59,7 +59,7 @@ test "any stroke scratches one crack, in just the blocks that the cursor passes"
   app.mineral = :azurite
   app.feed_nearest()
   cracks = app.slab.extent().spots_where(at => app.slab.is_crack(at))
-  expect Set.of(cracks.map(at => dots.block_of(at))) == passed
+  expect Set.of(cracks.map(at => blocks.block_of(at))) == passed
   expect cracks.all(at => app.slab.ground(at) == :crack(:azurite))
 }
 
@@ -68,7 +68,7 @@ test "any stroke scratches one crack, in just the blocks that the cursor passes"
 fn feeding_rank(cursor: Block, at: Spot) -> (Bool, F64, Int, Int) {
   across = F64(at.x) + 0.5 - (F64(cursor.column) + 0.5) * 2.0
   down = F64(at.y) + 0.5 - (F64(cursor.row) + 0.5) * 4.0
-  (dots.block_of(at) != cursor, (across * across + down * down).sqrt(), at.y, at.x)
+  (blocks.block_of(at) != cursor, (across * across + down * down).sqrt(), at.y, at.x)
 }
 
 test "of any two cracks around the cursor, f feeds just the one that ranks first" {
@@ -235,7 +235,7 @@ fn plainly_dyed(app: App) -> slab.Parts {
   var grains = copy growth.grains
   for id in 0..grains.size {
     way_back = growth.lineage(id).map(other => growth.grains[other].at)
-    if way_back.any(at => at.layer == app.layer and dots.block_of(at) == app.cursor) {
+    if way_back.any(at => at.layer == app.layer and blocks.block_of(at) == app.cursor) {
       grains[id].mineral = app.mineral
     }
   }
@@ -255,7 +255,7 @@ test "a dye agrees with a plain one, and is refused just when that slab would br
   for _ in 0..60 {
     app.tick()
     at = (rng.choice(app.slab.growth.grains) else panic("the scene has specks")).at
-    app.cursor = dots.block_of(at)
+    app.cursor = blocks.block_of(at)
     app.change_layer(at.layer - app.layer)
     app.mineral = Mineral.all[rng.below(Mineral.all.size)]
 

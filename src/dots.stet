@@ -1,59 +1,10 @@
 // Draws a slab on the terminal in Braille, with one dot for each cell.
 import extra/tui { Frame, Style }
+import ./blocks { Block, Span, block_of }
 import ./face { Face }
 import ./grid { Extent, Layer, Spot, all_layers }
 import ./palette { Color }
 import ./slab { Slab }
-import ./tools { Area, Point }
-
-pub const block_width = 2
-pub const block_height = 4
-
-// The cells that one character shows.
-pub data Block { column: Int, row: Int }
-
-pub fn Block.corner(self) -> Point { Point { x: @column * block_width, y: @row * block_height } }
-
-pub fn Block.spots(self, layer: Int) -> [Spot; 8] {
-  claim every at: Spot {
-    result.has(at)
-      == (at.layer == layer and 0 <= at.x - 2 * @column < 2 and 0 <= at.y - 4 * @row < 4)
-  }
-
-  corner = @corner().in_layer(layer)
-  var spots = [corner; 8]
-  for dot, (x, y) in dot_offsets { spots[dot] = corner.moved(x, y) }
-  spots
-}
-
-// Returns the smallest area that holds both blocks.
-pub fn Block.area_to(self, other: Block) -> Area {
-  (a, b) = (@corner(), other.corner())
-  Area {
-    top_left: Point { x: min(a.x, b.x), y: min(a.y, b.y) },
-    bottom_right: Point { x: max(a.x, b.x) + block_width - 1, y: max(a.y, b.y) + block_height - 1 },
-  }
-}
-
-pub fn block_of(at: Spot) -> Block {
-  Block { column: at.x / block_width, row: at.y / block_height }
-}
-
-pub fn last_block(extent: Extent) -> Block {
-  block_of(Spot { x: extent.width - 1, y: extent.height - 1, layer: 0 })
-}
-
-// These are in the order of a Braille character's bits.
-const dot_offsets: [(Int, Int); 8] = [
-  (0, 0),
-  (0, 1),
-  (0, 2),
-  (1, 0),
-  (1, 1),
-  (1, 2),
-  (0, 3),
-  (1, 3),
-]
 
 // Some of a character's dots. It can have only one color, so that's their average.
 type Mark { dots: u8 = 0, total: Color = Color.zero(), count: Size = 0 }
@@ -135,11 +86,11 @@ pub fn draw_face(edit frame: Frame, slab: Slab, face: Face, focus: Block) {
 
 // Fills the frame with a slab's blocks, and puts its cursor on `focus`.
 fn draw_blocks(edit frame: Frame, extent: Extent, focus: Block, glyph_of: fn(Block) -> Glyph) {
-  last = last_block(extent)
-  left = first_shown(focus.column, last.column + 1, frame.columns)
-  top = first_shown(focus.row, last.row + 1, frame.rows)
-  for row in max(top, 0)..min(top + frame.rows, last.row + 1) {
-    for column in max(left, 0)..min(left + frame.columns, last.column + 1) {
+  span = Span.of_slab(extent)
+  left = first_shown(focus.column, span.columns, frame.columns)
+  top = first_shown(focus.row, span.rows, frame.rows)
+  for row in max(top, 0)..min(top + frame.rows, span.rows) {
+    for column in max(left, 0)..min(left + frame.columns, span.columns) {
       glyph = glyph_of(Block { column, row })
       style = Style {
         color: terminal_color(glyph.color),
@@ -164,7 +115,7 @@ fn first_shown(focus: Int, blocks: Int, room: Size) -> Int {
 // Returns the block of this face that shows the stone under the cursor.
 pub fn focus_at(cursor: Block, face: Face, extent: Extent) -> Block {
   if not face.is_mirrored() { return cursor }
-  Block { ..cursor, column: last_block(extent).column - cursor.column }
+  Block { ..cursor, column: Span.of_slab(extent).columns - 1 - cursor.column }
 }
 
 // Returns the focus that scrolls the screen by this many blocks, or as far as the slab's edge.

@@ -32,7 +32,7 @@ test "cracks and seals always show, and particles and pores when they're asked f
 test "a slab that's too large for the screen scrolls to the cursor" {
   var slab = Slab.new(Extent { width: 200, height: 200 }), frame = Frame.new((8, 4))
   expect slab.plant(Spot { x: 199, y: 199, layer: 0 }, :rust)
-  draw_layer(edit frame, slab, 0, last_block(slab.extent()), false)
+  draw_layer(edit frame, slab, 0, Block { column: 99, row: 49 }, false)
   expect frame.cursor == (7, 3) and frame.text().lines()[3] == "       ⢀"
 }
 

@@ -67,6 +67,33 @@ pub fn Spot.is_beside(self, other: Spot) -> Bool {
   neighbors.has((other.x - @x, other.y - @y, other.layer - @layer))
 }
 
+// A place on the slab's face, whatever the layer.
+pub data Point { x: Int, y: Int }
+
+pub fn Point.in_layer(self, layer: Int) -> Spot { Spot { x: @x, y: @y, layer } }
+
+// A rectangle on the slab's face, with its corners.
+pub data Area { top_left: Point, bottom_right: Point }
+
+pub fn Area.whole(extent: Extent) -> Area {
+  Area {
+    top_left: Point { x: 0, y: 0 },
+    bottom_right: Point { x: extent.width - 1, y: extent.height - 1 },
+  }
+}
+
+pub fn Area.has(self, x: Int, y: Int) -> Bool {
+  @top_left.x <= x <= @bottom_right.x and @top_left.y <= y <= @bottom_right.y
+}
+
+// Returns the point of the area that's nearest to this one.
+pub fn Area.nearest(self, point: Point) -> Point {
+  Point {
+    x: point.x.clamp(@top_left.x, @bottom_right.x),
+    y: point.y.clamp(@top_left.y, @bottom_right.y),
+  }
+}
+
 pub type Grid<T: Copy + Equal + Plain> { pub readonly extent: Extent, values: List<T> }
   where values.size == layer_count * extent.height * extent.width
 

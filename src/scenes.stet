@@ -2,10 +2,10 @@
 import math { tau }
 import random { Rng }
 import ./dials { Dials }
-import ./grid { Extent, Layer, Spot, all_layers }
+import ./grid { Area, Extent, Layer, Point, Spot, all_layers }
 import ./mineral { Mineral }
 import ./slab { Slab }
-import ./tools { Area, Point }
+import ./tools
 
 pub table Scene | title: Str {
   ferns         | "Ferns, reaching for a crack"

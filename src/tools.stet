@@ -1,35 +1,8 @@
 // What the player's tools do to a slab.
 import random { Rng }
-import ./grid { Extent, Grid, Layer, Spot, neighbors }
+import ./grid { Area, Grid, Layer, Point, Spot, neighbors }
 import ./mineral { Mineral }
 import ./slab { Ground, Slab, has_same_seals, is_sealed, keeps_growth }
-
-// A place on the slab's face, whatever the layer.
-pub data Point { x: Int, y: Int }
-
-pub fn Point.in_layer(self, layer: Int) -> Spot { Spot { x: @x, y: @y, layer } }
-
-// A rectangle on the slab's face, with its corners.
-pub data Area { top_left: Point, bottom_right: Point }
-
-pub fn Area.whole(extent: Extent) -> Area {
-  Area {
-    top_left: Point { x: 0, y: 0 },
-    bottom_right: Point { x: extent.width - 1, y: extent.height - 1 },
-  }
-}
-
-pub fn Area.has(self, x: Int, y: Int) -> Bool {
-  @top_left.x <= x <= @bottom_right.x and @top_left.y <= y <= @bottom_right.y
-}
-
-// Returns the point of the area that's nearest to this one.
-fn Area.nearest(self, point: Point) -> Point {
-  Point {
-    x: point.x.clamp(@top_left.x, @bottom_right.x),
-    y: point.y.clamp(@top_left.y, @bottom_right.y),
-  }
-}
 
 // Some cells in this area and these layers may now be cracks of `mineral`, and nothing else has
 // changed.

@@ -4,6 +4,7 @@ import extra/term_ui as ui
 import extra/tui { Style }
 import ./album
 import ./app { App }
+import ./blocks { block_height, block_width }
 import ./dialogs
 import ./dials { Heading }
 import ./dots
@@ -25,8 +26,8 @@ const stride = 5
 // Returns the largest slab that a terminal of this size can show whole.
 pub fn extent_to_fit(size: (Int, Int)) -> Extent {
   Extent {
-    width: side_to_fit((size.0 - panel.width) * dots.block_width),
-    height: side_to_fit((size.1 - footer_rows) * dots.block_height),
+    width: side_to_fit((size.0 - panel.width) * block_width),
+    height: side_to_fit((size.1 - footer_rows) * block_height),
   }
 }
 
@@ -120,7 +121,7 @@ fn split_slab(app: App, face: Face) -> (Size, Size) {
 }
 
 fn split_keys(edit app: App, face: Face, room: (Size, Size)) {
-  if arrow_pressed() is some((heading, blocks)) { app.scroll(heading, blocks, room) }
+  if arrow_pressed() is some((heading, distance)) { app.scroll(heading, distance, room) }
   if is_typed('s') { app.notice = save_picture(app, face) }
   if ui.is_pressed(:tab) { app.show_other_half(room.0) }
   if is_typed('[') { app.change_seam(-1) }
@@ -233,7 +234,7 @@ fn moment_keys(edit app: App) {
 }
 
 fn workbench_keys(edit app: App) {
-  if arrow_pressed() is some((heading, blocks)) { app.move_cursor(heading, blocks) }
+  if arrow_pressed() is some((heading, distance)) { app.move_cursor(heading, distance) }
   if is_typed('c') { app.toggle_pen(:scratch) }
   if is_typed('x') { app.toggle_pen(:seal) }
   if is_typed('e') { app.toggle_pen(:mend) }

@@ -1,5 +1,5 @@
 // The list of keys, and the dialogs that ask before a slab is lost.
-import ../dots
+import ../blocks { block_of }
 import ../grid { Extent }
 import ../scenes { Scene }
 import ./game { Game, escape }
@@ -80,7 +80,7 @@ test "a new slab starts on the workbench, with none of the choices that I made o
   expect game.screen.contains("Layer 2 of 4") and game.screen.contains("Tools cut all layers")
   game.press("p")
   [speck] = game.app.slab.growth.grains else panic("there isn't one speck")
-  expect speck.mineral == :manganese and dots.block_of(speck.at) == start
+  expect speck.mineral == :manganese and block_of(speck.at) == start
 }
 
 test "short of the last moment, the dialogs say that S leaves out the later ones" {

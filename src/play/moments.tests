@@ -1,7 +1,7 @@
 // When moments are kept and dropped, and going back and forward through them.
 import system { FakeDisk }
 import ../app { App }
-import ../dots { Block }
+import ../blocks { Block, block_of }
 import ../face { Face }
 import ../grid { Extent }
 import ../picture
@@ -83,7 +83,7 @@ test "a whole stroke is one use of a tool, and a refusal is none" {
 
 // Returns the characters and layers that have this ground. Layers count from 1, as on the panel.
 fn places_of(game: Game, ground: Ground) -> Set<(Block, Int)> {
-  Set.of(game.spots_of(ground).map(at => (dots.block_of(at), at.layer + 1)))
+  Set.of(game.spots_of(ground).map(at => (block_of(at), at.layer + 1)))
 }
 
 test "a stroke goes on through a change of mineral" {

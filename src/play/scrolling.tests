@@ -1,5 +1,6 @@
 // Scrolling a split slab that doesn't fit the screen.
 import extra/tui { Style }
+import ../blocks { Span }
 import ../dials { Heading }
 import ../dots
 import ../grid { Extent }
@@ -42,9 +43,9 @@ data Stretch { left: Int, right: Int, above: Int, below: Int }
 fn stretch_shown(edit game: Game) -> Stretch {
   shown = stone_in(game.render())
   app = game.app
-  last = dots.last_block(app.slab.extent())
-  var frame = tui.Frame.new((last.column + 1, last.row + 1))
-  dots.draw_face(edit frame, app.slab, app.face else panic("the slab isn't split"), last)
+  span = Span.of_slab(app.slab.extent())
+  var frame = tui.Frame.new((span.columns, span.rows))
+  dots.draw_face(edit frame, app.slab, app.face else panic("the slab isn't split"), span.middle())
   whole = stone_in(frame)
 
   (width, height) = (shown[0].size, shown.size)

@@ -1,5 +1,5 @@
 // What the status line says of the growth under the cursor, and of a slab that's dry.
-import ../dots
+import ../blocks { block_of }
 import ../grid { Extent }
 import ../scenes { Scene }
 import ../seep
@@ -9,7 +9,7 @@ test "the status line traces growth to its speck" {
   var game = Game.new(:ferns)
   game.wait(250)
   tip = game.app.slab.growth.grains.last_where(grain => grain.at.layer == 1) else panic("no growth")
-  block = dots.block_of(tip.at)
+  block = block_of(tip.at)
   game.press("HK".repeat(9) + "l".repeat(block.column) + "j".repeat(block.row))
   expect game.screen.contains("from its speck of manganese in layer")
 }
@@ -20,7 +20,7 @@ test "the status line gives the length of the way back, and the speck's own mine
   game.wait(400)
   grains = game.app.slab.growth.grains
   tip = grains.last_where(grain => grain.at.layer == 1) else panic("no growth")
-  block = dots.block_of(tip.at)
+  block = block_of(tip.at)
   game.press("HK".repeat(9) + "l".repeat(block.column) + "j".repeat(block.row))
 
   // It describes the first grain in the block, going by Braille's order.

@@ -1,5 +1,5 @@
 // Planting, drilling and the pens.
-import ../dots
+import ../blocks { block_of }
 import ./game { Game, escape }
 
 test "a player can grow a fern from blank stone" {
@@ -66,7 +66,7 @@ test "a scratch carries the chosen mineral, in all layers or in the one in view"
   game.press("{keys}4cc")
   cracks = game.spots_of(:crack(:malachite))
   expect "{cracks.map(at => at.layer)}" == layers
-  expect cracks.all(at => dots.block_of(at) == game.app.cursor)
+  expect cracks.all(at => block_of(at) == game.app.cursor)
 }
 
 test "a new scratch isn't joined to the last one" {

@@ -1,7 +1,7 @@
 // Watching a slab grow, and the keys that move around it or turn its dials.
 import system { FakeDisk }
 import ../app { App }
-import ../dots
+import ../blocks { Block }
 import ../grid { Extent }
 import ./game { Game }
 
@@ -50,9 +50,9 @@ test "particles go on wandering after the flow is turned off" {
 test "arrows and letters move the cursor, which stays on the slab" {
   var game = Game.new(:blank)
   game.press("H".repeat(9) + "K".repeat(9) + "\x1b[B\x1b[1;2Cjl")
-  expect game.app.cursor == dots.Block { column: 6, row: 2 }
+  expect game.app.cursor == Block { column: 6, row: 2 }
   game.press("LJ".repeat(20))
-  expect game.app.cursor == dots.Block { column: 54, row: 21 }
+  expect game.app.cursor == Block { column: 54, row: 21 }
 }
 
 // The smallest slab has the most edges, and an odd size leaves some blocks partly outside it.
