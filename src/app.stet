@@ -2,8 +2,6 @@
 import random { Rng }
 import ./blocks { Block, Span, block_height, block_width }
 import ./dials { Dial, Dials, Heading }
-import ./dots
-import ./face { Face, Seam }
 import ./grid { Extent, Layer, Point, Spot, all_layers }
 import ./history { History, Move, has_kept, has_only_looked }
 import ./mineral { Mineral }
@@ -11,6 +9,7 @@ import ./scenes { Scene }
 import ./seep
 import ./slab { Ground, Slab, has_same_seals, keeps_growth, keeps_shapes, only_dyes }
 import ./snapshot { holds_one_slab }
+import ./split { Split }
 import ./stone_file { Opened }
 import ./stopwatch { Stopwatch }
 import ./tools
@@ -31,14 +30,12 @@ pub type App {
   pub readonly cursor: Block,
   pub readonly layer: Layer = scenes.showcase,
   pub readonly dial: Dial = :texture,
-  // The face that's on show, while the slab is split.
-  pub readonly face: Face? = none,
-  // The block of that face that the screen is scrolled to.
-  pub readonly focus: Block = Block { column: 0, row: 0 },
   pub readonly pen: Pen? = none,
   pub readonly is_paused: Bool = false,
   // Whether a tool has changed the slab since it was started, opened or saved at its last moment.
   pub readonly has_unsaved_work: Bool = false,
+  // This is none on the workbench, where the slab is whole and the tools work.
+  pub split: Split? = none,
   pub dialog: Dialog? = none,
   pub mineral: Mineral = :manganese,
   pub cuts_all_layers: Bool = true,
@@ -203,7 +200,7 @@ pub fn App.is_dry(self) -> Bool {
 }
 
 pub fn App.is_growing(self) -> Bool {
-  not @is_paused and @face is none and @dialog is none and not @is_dry()
+  not @is_paused and @split is none and @dialog is none and not @is_dry()
 }
 
 // Unpausing goes on from the moment that's on show.
@@ -479,31 +476,9 @@ pub fn App.feed_all(edit self) {
 }
 
 // Splits the slab so that the layer in view is laid bare.
-pub fn App.split(edit self) {
+pub fn App.split_slab(edit self) {
   @lift_pen()
-  face = if @layer == 0 { Face { seam: 0, half: :upper } } else { Face { seam: @layer - 1 } }
-  (@face, @focus) = (face, dots.focus_at(@cursor, face, @slab.extent()))
+  @split = Split(@slab.extent(), @layer, @cursor)
 }
 
-// Scrolls the split slab. `room` is the columns and rows that the screen has for it.
-pub fn App.scroll(edit self, heading: Heading, distance: Int, room: (Size, Size)) {
-  span = Span.of_slab(@slab.extent())
-  @focus = Block {
-    column: dots.scrolled(@focus.column, heading.step.x * distance, span.columns, room.0),
-    row: dots.scrolled(@focus.row, heading.step.y * distance, span.rows, room.1),
-  }
-}
-
-// Splits it one seam deeper or shallower, if there is one.
-pub fn App.change_seam(edit self, by: Int) {
-  if @face is some(shown) and Seam.of(shown.seam + by) is some(seam) {
-    @face = Face { ..shown, seam }
-  }
-}
-
-pub fn App.show_other_half(edit self, columns: Size) {
-  @face = @face.map(shown => shown.opposite())
-  @focus.column = dots.mirrored(@focus.column, Span.of_slab(@slab.extent()).columns, columns)
-}
-
-pub fn App.close_slab(edit self) { @face = none }
+pub fn App.close_slab(edit self) { @split = none }

@@ -47,7 +47,7 @@ pub fn show(edit app: App) {
   dialog = app.dialog else return
   match dialog {
     :help => ui.dialog("help", "Keys", width: :fixed(74), () => {
-      key_list(if app.face is none { workbench_keys } else { split_keys })
+      key_list(if app.split is none { workbench_keys } else { split_keys })
       key_list(common_keys)
       if is_typed('?') { app.dialog = none }
       closer(edit app, "close")

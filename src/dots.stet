@@ -4,6 +4,7 @@ import ./blocks { Block, Span, block_of }
 import ./face { Face }
 import ./grid { Extent, Layer, Spot, all_layers }
 import ./palette { Color }
+import ./scrolling { first_shown }
 import ./slab { Slab }
 
 // Some of a character's dots. It can have only one color, so that's their average.
@@ -102,41 +103,6 @@ fn draw_blocks(edit frame: Frame, extent: Extent, focus: Block, glyph_of: fn(Blo
   }
 
   frame.cursor = (focus.column - left, focus.row - top)
-}
-
-// Returns the block at the screen's edge. A slab that fits is centered, and one that doesn't
-// scrolls to follow the focus.
-fn first_shown(focus: Int, blocks: Int, room: Size) -> Int {
-  claim if 0 <= focus < blocks and room > 0 { result <= focus < result + room }
-
-  if blocks <= room { (blocks - room) / 2 } else { (focus - room / 2).clamp(0, blocks - room) }
-}
-
-// Returns the block of this face that shows the stone under the cursor.
-pub fn focus_at(cursor: Block, face: Face, extent: Extent) -> Block {
-  if not face.is_mirrored() { return cursor }
-  Block { ..cursor, column: Span.of_slab(extent).columns - 1 - cursor.column }
-}
-
-// Returns the focus that scrolls the screen by this many blocks, or as far as the slab's edge.
-pub fn scrolled(focus: Int, by: Int, blocks: Int, room: Size) -> Int {
-  claim if blocks > room {
-    first_shown(result, blocks, room)
-      == min(max(first_shown(focus, blocks, room) + by, 0), blocks - room)
-  }
-
-  // Near an edge the focus isn't in the middle of the screen, so this starts from what's shown.
-  if blocks <= room { focus } else { first_shown(focus, blocks, room) + by + room / 2 }
-}
-
-// Returns the focus that shows the same stretch of stone on the other half.
-pub fn mirrored(focus: Int, blocks: Int, room: Size) -> Int {
-  claim if blocks > room {
-    first_shown(result, blocks, room) == blocks - room - first_shown(focus, blocks, room)
-  }
-
-  // A screen of even width has no middle column, and its focus is just right of the middle.
-  blocks - focus - room % 2
 }
 
 fn stone_behind(block: Block) -> Color {

@@ -92,14 +92,6 @@ test "a face shows its own layer in full ink, and no layer that's out of sight" 
   expect color_of(frame, clearest) == terminal_color(palette.ink(:rust))
 }
 
-test "any face keeps what's under the cursor in sight" (face: Face, width: Side, x: u16, y: u8) {
-  var slab = Slab.new(Extent { width, height: 40 }), frame = Frame.new((8, 4))
-  at = Spot { x: x % width, y: y % 40, layer: face.layers()[0].0 }
-  expect slab.plant(at, :rust)
-  draw_face(edit frame, slab, face, focus_at(block_of(at), face, slab.extent()))
-  expect not frame.text().is_blank()
-}
-
 test "a crack and its particles have their mineral's color, and a choked crack still shows" {
   mineral = each(Mineral.all)
   var slab = Slab.new(extent), frame = Frame.new((8, 4))

@@ -4,7 +4,7 @@ import extra/term_ui as ui
 import extra/tui { Style }
 import ./album
 import ./app { App }
-import ./blocks { block_height, block_width }
+import ./blocks { Span, block_height, block_width }
 import ./dialogs
 import ./dials { Heading }
 import ./dots
@@ -16,6 +16,7 @@ import ./panel
 import ./picture
 import ./png
 import ./slab { keeps_growth, keeps_shapes }
+import ./split { Split }
 
 pub const tick = 40ms
 const footer_rows = 2
@@ -46,14 +47,14 @@ pub fn show(edit app: App) {
 
   // Nor does one change its mineral, except for `d` on the workbench.
   claim before App.dye(_) { last is_typed('d') returned true }
-  claim if old app.face is not none { App.dye never called }
+  claim if old app.split is not none { App.dye never called }
   claim keeps_growth(old app.slab, app.slab)
     or App.restart called
     or App.travel called
     or App.dye called
 
   // No key moves the cursor while it's hidden, short of starting a new slab.
-  claim if old app.face is not none { app.cursor == old app.cursor or App.restart called }
+  claim if old app.split is not none { app.cursor == old app.cursor or App.restart called }
 
   is_growing = app.is_growing()
   app.stopwatch.set(ui.elapsed(), is_growing)  // It's harmless to repeat this.
@@ -65,9 +66,13 @@ pub fn show(edit app: App) {
     event is :key(:char('c'), :ctrl) and not save_to_quit(edit app)
   })
 
-  if app.face is some(face) {
-    room = split_slab(app, face)
-    split_keys(edit app, face, room)
+  if app.split is some(split) {
+    ui.with_size((columns, rows) => {
+      draw_face(app, split)
+      handle_split_keys(edit app, Span { columns, rows })
+    })
+
+    draw_split_footer(app, split.face)
   } else {
     workbench(app)
     workbench_keys(edit app)
@@ -102,30 +107,28 @@ fn save_to_quit(edit app: App) -> Bool {
   true
 }
 
-// Returns the columns and rows that the screen has for the face.
-fn split_slab(app: App, face: Face) -> (Size, Size) {
-  var room: (Size, Size) = (0, 0)
-  ui.with_size((columns, rows) => {
-    room = (columns, rows)
-    ui.canvas((edit frame) => dots.draw_face(edit frame, app.slab, face, app.focus))
-  })
+fn draw_face(app: App, split: Split) {
+  ui.canvas((edit frame) => dots.draw_face(edit frame, app.slab, split.face, split.focus))
+}
 
+fn draw_split_footer(app: App, face: Face) {
   title = "The {face.half.name} half, split between layers {face.seam + 1} and {face.seam + 2}."
   footer(
     app,
     [if app.notice.is_empty() { title } else { app.notice }],
     "s save picture  Tab other half  [ ] other seam  Enter close  ? all keys  q quit",
   )
-
-  room
 }
 
-fn split_keys(edit app: App, face: Face, room: (Size, Size)) {
-  if arrow_pressed() is some((heading, distance)) { app.scroll(heading, distance, room) }
+// `room` is what the screen has for the face.
+fn handle_split_keys(edit app: App, room: Span) {
+  edit split = app.split else return
+  if arrow_pressed() is some((heading, distance)) { split.scroll(heading, distance, room) }
+  if ui.is_pressed(:tab) { split.show_other_half(room) }
+  if is_typed('[') { split.change_seam(-1) }
+  if is_typed(']') { split.change_seam(1) }
+  face = split.face
   if is_typed('s') { app.notice = save_picture(app, face) }
-  if ui.is_pressed(:tab) { app.show_other_half(room.0) }
-  if is_typed('[') { app.change_seam(-1) }
-  if is_typed(']') { app.change_seam(1) }
   if ui.is_pressed(:enter) or ui.is_pressed(:escape) { app.close_slab() }
 }
 
@@ -260,7 +263,7 @@ fn workbench_keys(edit app: App) {
   if is_typed(']') { app.change_layer(1) }
   if is_typed(' ') { app.toggle_pause() }
   if is_typed('w') { app.shows_seepage = not app.shows_seepage }
-  if ui.is_pressed(:enter) { app.split() }
+  if ui.is_pressed(:enter) { app.split_slab() }
 }
 
 table keys_for(heading: Heading) -> (tui.Key, Char, Char) {

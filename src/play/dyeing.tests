@@ -31,7 +31,7 @@ test "d does nothing on a split slab, or behind a dialog" {
   var game = Game.new(:blank)
   game.press("p2{each("\r", "?", "n", "q")}d")
   expect game.app.notice.is_empty()
-  game.press(if game.app.face is none { escape } else { "\r" })
+  game.press(if game.app.split is none { escape } else { "\r" })
   expect game.status_line().ends_with("A speck of manganese.")
 }
 

@@ -43,9 +43,10 @@ data Stretch { left: Int, right: Int, above: Int, below: Int }
 fn stretch_shown(edit game: Game) -> Stretch {
   shown = stone_in(game.render())
   app = game.app
+  split = app.split else panic("the slab isn't split")
   span = Span.of_slab(app.slab.extent())
   var frame = tui.Frame.new((span.columns, span.rows))
-  dots.draw_face(edit frame, app.slab, app.face else panic("the slab isn't split"), span.middle())
+  dots.draw_face(edit frame, app.slab, split.face, span.middle())
   whole = stone_in(frame)
 
   (width, height) = (shown[0].size, shown.size)

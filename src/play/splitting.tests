@@ -27,7 +27,9 @@ test "splitting lays bare the layer that was in view, and lifts the pen" {
   (keys, layer) = each(("[", 0), ("", 1), ("]", 2), ("]]", 3))
   var game = Game.new(:blank)
   game.press("{keys}c\r")
-  expect game.app.face is some(face) and face.layers()[0].0 == layer and game.app.pen is none
+  expect game.app.split is some(split)
+    and split.face.layers()[0].0 == layer
+    and game.app.pen is none
 }
 
 test "the other half is a mirror image" {
