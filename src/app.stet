@@ -14,12 +14,22 @@ import ./stone_file { Opened }
 import ./stopwatch { Stopwatch }
 import ./tools
 
-// A pen that's down works on each block that the cursor passes.
 pub table Pen | title: Str {
   scratch     | "Scratching"
   seal        | "Sealing"
   mend        | "Mending"
 }
+
+// A pen that's down. It works on each block that the cursor passes.
+pub data Stroke {
+  pen: Pen,
+  // Whether it has changed the slab yet, and so has kept a moment.
+  has_begun: Bool = false,
+  // Where the crack that's being scratched has got to.
+  scratch_tip: Point? = none,
+}
+
+spec fn has_begun(stroke: Stroke?) -> Bool { stroke is some(down) and down.has_begun }
 
 pub type Dialog = help | new_slab | quit
 
@@ -30,7 +40,7 @@ pub type App {
   pub readonly cursor: Block,
   pub readonly layer: Layer = scenes.showcase,
   pub readonly dial: Dial = :texture,
-  pub readonly pen: Pen? = none,
+  pub readonly stroke: Stroke? = none,
   pub readonly is_paused: Bool = false,
   // Whether a tool has changed the slab since it was started, opened or saved at its last moment.
   pub readonly has_unsaved_work: Bool = false,
@@ -48,10 +58,6 @@ pub type App {
   pub stopwatch: Stopwatch = Stopwatch.new(),
   // Whether anything has stuck in the second that the stopwatch is counting.
   has_grown: Bool = false,
-  // Where the crack that's being scratched has got to.
-  scratch_tip: Point? = none,
-  // Whether the pen has changed the slab since it was put down.
-  has_stroke_begun: Bool = false,
   rng: Rng,
 }
   // Nothing that the player does damages what has grown, short of throwing the slab away or
@@ -65,13 +71,13 @@ pub type App {
   claim every method except [restart, travel, drill] { @slab.pores == old @slab.pores }
 
   // Only the sealing and mending pens change seals.
-  claim every method except [restart, travel, toggle_pen, move_cursor, use_pen, fill_block, carve] {
+  claim every method except [restart, travel, toggle_pen, move_cursor, use_pen, fill_block, draw] {
     has_same_seals(old @slab, @slab)
   }
 
   // While I look at a moment, the slab is exactly that moment's.
   claim if @history.is_looking() {
-    @is_paused and not @has_stroke_begun and @history.is_showing(@slab, @rng)
+    @is_paused and not has_begun(@stroke) and @history.is_showing(@slab, @rng)
   }
 
   // A moment is only ever made of a slab that I have.
@@ -91,7 +97,7 @@ pub type App {
     } else {
       @has_unsaved_work
         and (@history.is_showing(old @slab, old @rng)
-          or (old @has_stroke_begun and @history == old @history))
+          or (has_begun(old @stroke) and @history == old @history))
     }
   }
 
@@ -104,7 +110,7 @@ pub type App {
     use_pen,
     scratch,
     fill_block,
-    carve,
+    draw,
   ] {
     if @slab != old @slab { @history.is_showing(old @slab, old @rng) }
   }
@@ -131,12 +137,12 @@ spec fn is_stroke(before: App, after: App, ink: Ground) -> Bool {
     and if after.slab == before.slab {
       after.history == before.history
         and identical(after.rng, before.rng)
-        and after.has_stroke_begun == before.has_stroke_begun
+        and has_begun(after.stroke) == has_begun(before.stroke)
     } else {
       (any at: Spot { now.get(at) != was.get(at) })
-        and after.has_stroke_begun
+        and has_begun(after.stroke)
         and after.has_unsaved_work
-        and if before.has_stroke_begun {
+        and if has_begun(before.stroke) {
           after.history == before.history
         } else {
           has_kept(before.history, after.history, before.slab, before.rng)
@@ -216,7 +222,7 @@ pub fn App.toggle_pause(edit self) {
 // Shows another moment, if there is one that way.
 pub fn App.travel(edit self, move: Move) {
   claim has_only_looked(old @history, @history, old @slab, old @rng)
-  claim @is_paused and @pen is none and @has_unsaved_work == old @has_unsaved_work
+  claim @is_paused and @pen() is none and @has_unsaved_work == old @has_unsaved_work
   claim (@dials, @cursor, @layer, @mineral) == (old @dials, old @cursor, old @layer, old @mineral)
 
   // It's the very slab that the moment was made of.
@@ -236,10 +242,9 @@ pub fn App.travel(edit self, move: Move) {
   (@stopwatch, @has_grown) = (Stopwatch.new(), false)
 }
 
-// Call this just before a tool changes the slab. A pen's whole stroke is one use of it.
-fn App.begin_change(edit self, is_by_pen: Bool = false) {
-  if not (is_by_pen and @has_stroke_begun) { @history.keep(@slab, @rng) }
-  if is_by_pen { @has_stroke_begun = true }
+// Call this just before a tool changes the slab, unless it's a pen. `draw` does the same for those.
+fn App.begin_change(edit self) {
+  @history.keep(@slab, @rng)
   @has_unsaved_work = true
 }
 
@@ -280,9 +285,9 @@ pub fn App.turn_dial(edit self, by: Int) {
 
 // Moves the cursor this many blocks in one direction, or as far as the slab's edge.
 pub fn App.move_cursor(edit self, heading: Heading, distance: Int) {
-  claim @pen == old @pen
-  claim if @pen is none { @slab == old @slab }
-  claim if @pen == :scratch { has_same_seals(old @slab, @slab) }
+  claim @pen() == (old self).pen()
+  claim if @pen() is none { @slab == old @slab }
+  claim if @pen() == :scratch { has_same_seals(old @slab, @slab) }
   claim stays_on_path(old @slab, @slab, old @cursor, @cursor)
 
   span = Span.of_slab(@slab.extent())
@@ -292,7 +297,7 @@ pub fn App.move_cursor(edit self, heading: Heading, distance: Int) {
       or @cursor.column == old @cursor.column
     invariant (@cursor.row - old @cursor.row).sign() == heading.step.y
       or @cursor.row == old @cursor.row
-    invariant if @pen == :scratch { has_same_seals(old @slab, @slab) }
+    invariant if @pen() == :scratch { has_same_seals(old @slab, @slab) }
     invariant is_stroke(old self, self, @ink())
 
     next = Block { column: @cursor.column + heading.step.x, row: @cursor.row + heading.step.y }
@@ -304,29 +309,28 @@ pub fn App.move_cursor(edit self, heading: Heading, distance: Int) {
 
 // Puts this pen down, or lifts it if it's down already.
 pub fn App.toggle_pen(edit self, pen: Pen) {
-  claim if old @pen == pen { @pen is none and @slab == old @slab } else { @pen == pen }
+  claim if (old self).pen() == pen { @pen() is none and @slab == old @slab } else { @pen() == pen }
   claim if pen is :scratch { has_same_seals(old @slab, @slab) }
   claim stays_on_path(old @slab, @slab, old @cursor, old @cursor)
-  claim @has_stroke_begun == (@slab != old @slab)
+  claim has_begun(@stroke) == (@slab != old @slab)
 
-  was_down = @pen == pen
-  @lift_pen()
-  if was_down { return }
-  @pen = pen
+  if @pen() == pen { return @lift_pen() }
+  @stroke = Stroke { pen }
   @use_pen(@cursor)
 }
 
-pub fn App.lift_pen(edit self) {
-  (@pen, @scratch_tip, @has_stroke_begun) = (none, none, false)
-}
+pub fn App.lift_pen(edit self) { @stroke = none }
+
+// Returns the pen that's down.
+pub fn App.pen(self) -> Pen? { @stroke?.pen }
 
 // `previous` is where the cursor has come from, or where it is if the pen has just been put down.
 fn App.use_pen(edit self, previous: Block) {
   claim stays_on_path(old @slab, @slab, previous, @cursor)
-  claim if @pen == :scratch { has_same_seals(old @slab, @slab) }
+  claim if @pen() == :scratch { has_same_seals(old @slab, @slab) }
   claim is_stroke(old self, self, @ink())
 
-  pen = @pen else return
+  pen = @pen() else return
   match pen {
     :scratch => @scratch(previous)
     :seal => @fill_block(:sealed)
@@ -350,9 +354,10 @@ fn App.scratch(edit self, previous: Block) {
   target = rng.choice(inside) else panic("the cursor is on the slab")
   to = Point { x: target.x, y: target.y }
   area = previous.area_to(@cursor)
-  spots = tools.plan_scratch(@slab, @scratch_tip else to, to, area, @cut_layers(), edit rng)
-  if @carve(spots, :crack(@mineral), is_by_pen: true) { @rng = rng }
-  @scratch_tip = to
+  edit stroke = @stroke else panic("the pen is down")
+  from = replace(edit stroke.scratch_tip, to) else to
+  spots = tools.plan_scratch(@slab, from, to, area, @cut_layers(), edit rng)
+  if @draw(spots, :crack(@mineral)) { @rng = rng }
 }
 
 fn App.fill_block(edit self, ground: Ground) {
@@ -369,23 +374,25 @@ fn App.fill_block(edit self, ground: Ground) {
     spots.extend(@cursor.spots(layer))
   }
 
-  _ = @carve(spots, ground, is_by_pen: true)
+  _ = @draw(spots, ground)
 }
 
-// Returns whether that changed the slab.
-fn App.carve(edit self, spots: [Spot], ground: Ground, is_by_pen: Bool = false) -> Bool {
+// Draws part of a stroke, and returns whether that changed the slab. A pen's whole stroke is one
+// use of it, so only the first change keeps a moment.
+fn App.draw(edit self, spots: [Spot], ground: Ground) -> Bool {
   claim tools.has_carved(old @slab, @slab, spots, ground) and result == (@slab != old @slab)
-  claim if is_by_pen { is_stroke(old self, self, ground) }
-  claim if result and not is_by_pen { @history.is_showing(old @slab, old @rng) }
+  claim is_stroke(old self, self, ground)
 
   if not tools.would_change(@slab, spots, ground) { return false }
-  @begin_change(is_by_pen)
+  edit stroke = @stroke else panic("the pen is down")
+  if not stroke.has_begun { @history.keep(@slab, @rng) }
+  (stroke.has_begun, @has_unsaved_work) = (true, true)
   tools.carve_all(edit @slab, spots, ground)
   true
 }
 
 spec fn App.ink(self) -> Ground {
-  match @pen {
+  match @pen() {
     some(:scratch) => :crack(@mineral)
     some(:seal) => :sealed
     some(:mend) | none => :stone
@@ -445,33 +452,36 @@ pub fn App.drill(edit self) {
   @notice = "Drilled a pore."
 }
 
-pub fn App.feed_nearest(edit self) {
+// Which cracks to feed. The columns are for the notice.
+pub table Cracks | title: Str          | sought_in: Str {
+  nearest        | "The nearest crack" | "This layer"
+  every_one      | "Every crack"       | "The slab"
+}
+
+// Opens these cracks to the chosen mineral.
+pub fn App.feed(edit self, cracks: Cracks) {
   claim tools.only_feeds_cracks(old @slab, @slab, @mineral)
 
   // A crack in the cursor's character is never passed over for one elsewhere.
   spec under_cursor = (old @cursor).spots(old @layer)
-  claim if any at in under_cursor { (old @slab).is_crack(at) } {
+  claim if cracks is :nearest and any at in under_cursor { (old @slab).is_crack(at) } {
     any at in under_cursor { @slab.ground(at) == :crack(@mineral) }
   }
 
-  crack = tools.nearest_crack(@slab, @cursor.spots(@layer))
-  _ = @carve(crack, :crack(@mineral))
-  @notice = if not crack.is_empty() {
-    "The nearest crack now carries {@mineral.name}."
-  } else {
-    "This layer has no crack. Press c to scratch one."
+  spots = match cracks {
+    :nearest => tools.nearest_crack(@slab, @cursor.spots(@layer))
+    :every_one => tools.all_cracks(@slab)
   }
-}
 
-pub fn App.feed_all(edit self) {
-  claim tools.only_feeds_cracks(old @slab, @slab, @mineral)
+  if tools.would_change(@slab, spots, :crack(@mineral)) {
+    @begin_change()
+    tools.carve_all(edit @slab, spots, :crack(@mineral))
+  }
 
-  cracks = tools.all_cracks(@slab)
-  _ = @carve(cracks, :crack(@mineral))
-  @notice = if not cracks.is_empty() {
-    "Every crack now carries {@mineral.name}."
+  @notice = if spots.is_empty() {
+    "{cracks.sought_in} has no crack. Press c to scratch one."
   } else {
-    "The slab has no crack. Press c to scratch one."
+    "{cracks.title} now carries {@mineral.name}."
   }
 }
 

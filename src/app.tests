@@ -57,7 +57,7 @@ test "any stroke scratches one crack, in just the blocks that the cursor passes"
   }
 
   app.mineral = :azurite
-  app.feed_nearest()
+  app.feed(:nearest)
   cracks = app.slab.extent().spots_where(at => app.slab.is_crack(at))
   expect Set.of(cracks.map(at => blocks.block_of(at))) == passed
   expect cracks.all(at => app.slab.ground(at) == :crack(:azurite))
@@ -85,7 +85,7 @@ test "of any two cracks around the cursor, f feeds just the one that ranks first
 
       // The last of these is right under the cursor, but in a layer that isn't in view.
       for at in [one, other, corner.moved(0, 1, 2)] { app.slab.carve(at, :dry_crack) }
-      app.feed_nearest()
+      app.feed(:nearest)
       fed = app.slab.extent().spots_where(at => app.slab.ground(at) == :crack(app.mineral))
       expect fed == [one, other].sorted_by(at => feeding_rank(app.cursor, at))[..1]
     }
@@ -178,7 +178,7 @@ fn take_action(edit app: App, edit model: Model, action: Action) {
     :drill => app.drill()
     :feed(mineral) => {
       app.mineral = mineral
-      app.feed_nearest()
+      app.feed(:nearest)
     }
     :dye(mineral) => {
       app.mineral = mineral

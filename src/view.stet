@@ -159,7 +159,7 @@ fn workbench(app: App) {
 
 fn status(app: App) -> List<Text> {
   if not app.notice.is_empty() { return [app.notice] }
-  if app.pen is some(pen) {
+  if app.pen() is some(pen) {
     return ["{pen.title}: move with the arrows, and lift the pen with Esc."]
   }
 
@@ -251,8 +251,8 @@ fn workbench_keys(edit app: App) {
     if is_digit_typed(index + 1) { app.mineral = mineral }
   }
 
-  if is_typed('f') { app.feed_nearest() }
-  if is_typed('F') { app.feed_all() }
+  if is_typed('f') { app.feed(:nearest) }
+  if is_typed('F') { app.feed(:every_one) }
 
   if ui.is_pressed(:tab) { app.select_dial(1) }
   if ui.is_pressed(:tab, mods: :shift) { app.select_dial(-1) }

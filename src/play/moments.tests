@@ -36,7 +36,10 @@ test "going back or forward pauses and lifts the pen, and leaves my other choice
   before = game.app
   game.press(each("u", "r", "U", "R"))
   app = game.app
-  expect app.is_paused and app.pen is none and app.dials == before.dials and not app.cuts_all_layers
+  expect app.is_paused
+    and app.pen() is none
+    and app.dials == before.dials
+    and not app.cuts_all_layers
   expect (app.cursor, app.layer, app.mineral) == (before.cursor, before.layer, before.mineral)
 }
 

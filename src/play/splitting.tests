@@ -29,7 +29,7 @@ test "splitting lays bare the layer that was in view, and lifts the pen" {
   game.press("{keys}c\r")
   expect game.app.split is some(split)
     and split.face.layers()[0].0 == layer
-    and game.app.pen is none
+    and game.app.pen() is none
 }
 
 test "the other half is a mirror image" {
