@@ -16,7 +16,7 @@ with Fs, Disk = disk_with_my_picture()
 test "games that save at the same time each get a file of their own" {
   pictures = ["first", "second", "third"]
   simulate(only: [], () => {
-    names = tasks.map(pictures, picture => save_picture(picture))
+    names = tasks.map(pictures, file => write_picture(file))
     for index, name in names { expect Fs.files[name] == pictures[index] }
     expect names.sorted() == [1, 3, 4].map(number => "pictures/fern-00{number}.png")
   })
@@ -27,7 +27,7 @@ test "games that save at the same time each get a file of their own" {
 test "a power cut leaves a whole picture or none, and keeps one that was said to be saved" {
   Fs.files["pictures/fern-001.png"] = copy "older".bytes
   Disk.power_loss_after = each(0..10)
-  is_saved = (save_picture("new") == "pictures/fern-003.png") catch _ { false }
+  is_saved = (write_picture("new") == "pictures/fern-003.png") catch _ { false }
   Disk.restart(each(0..10))
 
   expect Fs.files["pictures/fern-001.png"] == "older"
@@ -39,12 +39,12 @@ test "a power cut leaves a whole picture or none, and keeps one that was said to
 
 test "a folder with a picture's name is passed over" {
   Fs.files["pictures/fern-001.png/notes"] = copy "mine".bytes
-  expect save_picture("new") == "pictures/fern-003.png"
+  expect write_picture("new") == "pictures/fern-003.png"
 }
 
 test "the numbers go on past 999" {
   for number in 1..=999 { Fs.files["pictures/fern-{number.zero_pad(3)}.png"] = [] }
-  expect save_picture("new") == "pictures/fern-1000.png"
+  expect write_picture("new") == "pictures/fern-1000.png"
 }
 
 fn game(seed: u64) -> App { App.new(:ferns, Extent { width: 16, height: 16 }, seed) }
@@ -55,7 +55,8 @@ test "games that save their slabs at the same time each get a file of their own"
     notices = tasks.map(seeds, seed => {
       var app = game(seed)
       save_slab(edit app)
-      app.notice
+      some(:message(notice)) = app.notice else panic("it said nothing")
+      notice
     })
 
     for index, notice in notices {
@@ -70,7 +71,8 @@ test "a power cut leaves a whole slab or none, and keeps one that was said to be
   Disk.power_loss_after = each(0..12)
   save_slab(edit app)
   Disk.restart(each(0..10))
-  if app.notice.starts_with("Saved") or Fs.files.has("slabs/slab-001.stone") {
+  some(:message(notice)) = app.notice else panic("it said nothing")
+  if notice.starts_with("Saved") or Fs.files.has("slabs/slab-001.stone") {
     expect Fs.files["slabs/slab-001.stone"] == app.to_file()
   }
 }
@@ -82,7 +84,7 @@ test "the last moment's file is the same from any moment, and has the dials as t
   app.travel(each(Move.first, Move.back))
   app.turn_dial(1)
   shown = app.to_file()
-  expect save_work(app).size == 2
+  expect write_work(app).size == 2
   app.travel(:last)
   expect Fs.files["slabs/slab-001.stone"] == shown
   expect Fs.files["slabs/slab-002.stone"] == app.to_file() and app.to_file() != shown

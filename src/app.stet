@@ -33,6 +33,9 @@ spec fn has_begun(stroke: Stroke?) -> Bool { stroke is some(down) and down.has_b
 
 pub type Dialog = help | new_slab | quit
 
+// What the status line says until the next key. A refusal has the reason that Ctrl-C couldn't save.
+pub type Notice = message(Text) | refusal_to_quit(Text)
+
 pub type App {
   pub readonly slab: Slab,
   pub readonly history: History,
@@ -49,9 +52,7 @@ pub type App {
   pub dialog: Dialog? = none,
   pub mineral: Mineral = :manganese,
   pub cuts_all_layers: Bool = true,
-  pub notice: Text = "",
-  // Whether the notice is the reason that Ctrl-C couldn't end the game.
-  pub readonly has_refused_to_quit: Bool = false,
+  pub notice: Notice? = none,
   // What to print once the terminal has been put back.
   pub farewell: List<Text> = [],
   pub shows_seepage: Bool = true,
@@ -194,11 +195,10 @@ pub fn App.mark_saved(edit self) {
 
 // Stays open after a Ctrl-C that couldn't save, and says why.
 pub fn App.refuse_to_quit(edit self, take reason: Text) {
-  (@is_paused, @dialog) = (true, none)
-  (@notice, @has_refused_to_quit) = (reason, true)
+  (@is_paused, @dialog, @notice) = (true, none, :refusal_to_quit(reason))
 }
 
-pub fn App.clear_notice(edit self) { (@notice, @has_refused_to_quit) = ("", false) }
+pub fn App.say(edit self, take message: Text) { @notice = :message(message) }
 
 // Returns whether there's nothing wandering, and nothing to come.
 pub fn App.is_dry(self) -> Bool {
@@ -275,12 +275,12 @@ pub fn App.change_layer(edit self, by: Int) {
 // Selects a later or an earlier dial, going around at the ends.
 pub fn App.select_dial(edit self, by: Int) {
   @dial = Dial.all[(Int(@dial) + by).floor_mod(Dial.all.size)]
-  @notice = @dial.hint
+  @say(@dial.hint)
 }
 
 pub fn App.turn_dial(edit self, by: Int) {
   @dials.turn(@dial, by)
-  @notice = @dial.hint
+  @say(@dial.hint)
 }
 
 // Moves the cursor this many blocks in one direction, or as far as the slab's edge.
@@ -417,7 +417,7 @@ pub fn App.plant(edit self) {
     return
   }
 
-  @notice = "A speck needs plain stone."
+  @say("A speck needs plain stone.")
 }
 
 // Dyes the branch under the cursor with the chosen mineral.
@@ -426,16 +426,17 @@ pub fn App.dye(edit self) {
   claim identical(@rng, old @rng)
 
   spots = @cursor.spots(@layer)
-  @notice = match @slab.growth.plan_dye(spots, @mineral) {
-    :no_growth => "Nothing to dye here."
-    :refused => "This grew from another family. Only a whole fern can be dyed {@mineral.name}."
+  match @slab.growth.plan_dye(spots, @mineral) {
+    :no_growth => @say("Nothing to dye here.")
+    :refused =>
+      @say("This grew from another family. Only a whole fern can be dyed {@mineral.name}.")
     :changes(count) => {
       if count > 0 {
         @begin_change()
         @slab.dye(spots, @mineral)
       }
 
-      "Dyed {count.with_noun("cell", "cells")} {@mineral.name}."
+      @say("Dyed {count.with_noun("cell", "cells")} {@mineral.name}.")
     }
   }
 }
@@ -449,7 +450,7 @@ pub fn App.drill(edit self) {
     tools.drill_all(edit @slab, tops)
   }
 
-  @notice = "Drilled a pore."
+  @say("Drilled a pore.")
 }
 
 // Which cracks to feed. The columns are for the notice.
@@ -478,10 +479,10 @@ pub fn App.feed(edit self, cracks: Cracks) {
     tools.carve_all(edit @slab, spots, :crack(@mineral))
   }
 
-  @notice = if spots.is_empty() {
-    "{cracks.sought_in} has no crack. Press c to scratch one."
+  if spots.is_empty() {
+    @say("{cracks.sought_in} has no crack. Press c to scratch one.")
   } else {
-    "{cracks.title} now carries {@mineral.name}."
+    @say("{cracks.title} now carries {@mineral.name}.")
   }
 }
 

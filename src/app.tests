@@ -38,9 +38,9 @@ test "each new slab is laid out afresh" {
 test "planting takes any plain cell under the cursor, until there's none" {
   var app = App.new(:blank, extent, 1)
   for _ in 0..8 { app.plant() }
-  expect app.slab.growth.grains.size == 8 and app.notice.is_empty()
+  expect app.slab.growth.grains.size == 8 and app.notice is none
   app.plant()
-  expect app.slab.growth.grains.size == 8 and app.notice == "A speck needs plain stone."
+  expect app.slab.growth.grains.size == 8 and app.notice == :message("A speck needs plain stone.")
 }
 
 // An odd size leaves some blocks partly outside the slab.
@@ -266,7 +266,8 @@ test "a dye agrees with a plain one, and is refused just when that slab would br
     expect stone_file.decode(app.to_file()).slab == app.slab
 
     changed = app.slab.growth.grains.count(grain => not before.slab.growth.grains.has(grain))
-    expect app.notice.starts_with(if lawful is none { "This grew" } else { "Dyed {changed} cell" })
+    some(:message(notice)) = app.notice else panic("it said nothing")
+    expect notice.starts_with(if lawful is none { "This grew" } else { "Dyed {changed} cell" })
     outcomes.add(if lawful is none { "refused" } else if changed > 1 { "many" } else { "few" })
   }
 
@@ -286,5 +287,5 @@ test "the count of dyed cells has commas" {
 
   app.cursor = Block { column: 0, row: 0 }
   app.dye()
-  expect app.notice == "Dyed 1,001 cells manganese."
+  expect app.notice == :message("Dyed 1,001 cells manganese.")
 }

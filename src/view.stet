@@ -1,5 +1,4 @@
 // What the screen shows, and what each key does.
-import io
 import extra/term_ui as ui
 import extra/tui { Style }
 import ./album
@@ -14,7 +13,6 @@ import ./keys { is_digit_typed, is_typed }
 import ./mineral { Mineral }
 import ./panel
 import ./picture
-import ./png
 import ./slab { keeps_growth, keeps_shapes }
 import ./split { Split }
 
@@ -62,8 +60,8 @@ pub fn show(edit app: App) {
 
   // A Ctrl-C that isn't taken here ends the game.
   ui.intercept_keys(event => {
-    app.clear_notice()
-    event is :key(:char('c'), :ctrl) and not save_to_quit(edit app)
+    app.notice = none
+    event is :key(:char('c'), :ctrl) and not album.save_to_quit(edit app)
   })
 
   if app.split is some(split) {
@@ -86,27 +84,6 @@ pub fn show(edit app: App) {
   dialogs.show(edit app)
 }
 
-// Returns whether the game may end.
-fn save_to_quit(edit app: App) -> Bool {
-  claim if result and old app.has_unsaved_work {
-    io.save_new(_, (old app).last_to_file()) returned _
-  }
-
-  claim if not old app.has_unsaved_work { result }
-  claim if not result {
-    app.is_paused and app.dialog is none and app.has_unsaved_work
-  }
-
-  claim app.slab == old app.slab and app.history == old app.history
-
-  app.farewell = album.save_work(app) catch e {
-    app.refuse_to_quit("Not saved: {e}")
-    return false
-  }
-
-  true
-}
-
 fn draw_face(app: App, split: Split) {
   ui.canvas((edit frame) => dots.draw_face(edit frame, app.slab, split.face, split.focus))
 }
@@ -115,7 +92,7 @@ fn draw_split_footer(app: App, face: Face) {
   title = "The {face.half.name} half, split between layers {face.seam + 1} and {face.seam + 2}."
   footer(
     app,
-    [if app.notice.is_empty() { title } else { app.notice }],
+    [title],
     "s save picture  Tab other half  [ ] other seam  Enter close  ? all keys  q quit",
   )
 }
@@ -128,17 +105,8 @@ fn handle_split_keys(edit app: App, room: Span) {
   if is_typed('[') { split.change_seam(-1) }
   if is_typed(']') { split.change_seam(1) }
   face = split.face
-  if is_typed('s') { app.notice = save_picture(app, face) }
+  if is_typed('s') { album.save_picture(edit app, face) }
   if ui.is_pressed(:enter) or ui.is_pressed(:escape) { app.close_slab() }
-}
-
-// Returns what to tell the player.
-fn save_picture(app: App, face: Face) -> Text {
-  name = album.save_picture(png.encode(picture.paint(app.slab, face))) catch e {
-    return "Not saved: {e}"
-  }
-
-  "Saved {name}"
 }
 
 fn workbench(app: App) {
@@ -158,7 +126,6 @@ fn workbench(app: App) {
 }
 
 fn status(app: App) -> List<Text> {
-  if not app.notice.is_empty() { return [app.notice] }
   if app.pen() is some(pen) {
     return ["{pen.title}: move with the arrows, and lift the pen with Esc."]
   }
@@ -197,11 +164,17 @@ fn lineage_at_cursor(app: App) -> Text? {
   none
 }
 
-// If the messages don't all fit on the status line, the last takes the place of the keys.
+// A notice takes the place of `status`. If the messages don't all fit on the status line, the last
+// takes the place of the keys.
 fn footer(app: App, status: [Text], keys: Str) {
   ui.with_size(height: :fixed(footer_rows), (columns, _) => {
     var messages = moment_warning(app)
-    messages.extend(if app.has_refused_to_quit { refusal(app.notice, columns) } else { status })
+    match app.notice {
+      some(:message(message)) => messages.push(message)
+      some(:refusal_to_quit(reason)) => messages.extend(refusal(reason, columns))
+      none => messages.extend(status)
+    }
+
     line = messages.join(" ")
     if messages.size > 1 and line.char_count() > columns {
       ui.label(messages[..messages.size - 1].join(" "))

@@ -30,7 +30,7 @@ test "d dyes only from the layer in view, whatever a says" {
 test "d does nothing on a split slab, or behind a dialog" {
   var game = Game.new(:blank)
   game.press("p2{each("\r", "?", "n", "q")}d")
-  expect game.app.notice.is_empty()
+  expect game.app.notice is none
   game.press(if game.app.split is none { escape } else { "\r" })
   expect game.status_line().ends_with("A speck of manganese.")
 }
