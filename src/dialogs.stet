@@ -6,7 +6,7 @@ import ./app { App }
 import ./keys { is_digit_typed, is_typed }
 import ./scenes { Scene }
 
-const workbench_keys: [(Str, Str)] = [
+const workbench_help: [(Str, Str)] = [
   ("arrows, hjkl", "move the cursor, or with Shift, stride"),
   ("1 to 6", "choose a mineral; growth accepts its own family"),
   ("c", "scratch a crack of it as you move; Esc lifts the pen"),
@@ -24,7 +24,7 @@ const workbench_keys: [(Str, Str)] = [
   ("Enter", "split the slab; then s saves the picture"),
 ]
 
-const split_keys: [(Str, Str)] = [
+const split_help: [(Str, Str)] = [
   ("s", "save a picture of this face"),
   ("Tab", "look at the other half"),
   ("[ ]", "split at a shallower or deeper seam"),
@@ -32,7 +32,7 @@ const split_keys: [(Str, Str)] = [
   ("Enter, Esc", "close the slab"),
 ]
 
-const common_keys: [(Str, Str)] = [
+const common_help: [(Str, Str)] = [
   ("u, r", "go back or forward one moment"),
   ("U, R", "go to the first moment or the last"),
   ("S", "save this slab, to go on with it by --open"),
@@ -47,8 +47,8 @@ pub fn show(edit app: App) {
   dialog = app.dialog else return
   match dialog {
     :help => ui.dialog("help", "Keys", width: :fixed(74), () => {
-      key_list(if app.split is none { workbench_keys } else { split_keys })
-      key_list(common_keys)
+      key_list(if app.split is none { workbench_help } else { split_help })
+      key_list(common_help)
       if is_typed('?') { app.dialog = none }
       closer(edit app, "close")
     })

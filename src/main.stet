@@ -11,6 +11,7 @@ import ./app { App }
 import ./dialogs
 import ./grid { Extent, Side }
 import ./scenes { Scene }
+import ./screen { extent_to_fit }
 import ./stone_file { Opened }
 import ./view
 
@@ -43,7 +44,7 @@ const time_to_stop = 5s
 
 fn first_slab(options: Options, terminal_size: (Int, Int), take opened: Opened? = none) -> App {
   if take opened is some(file) { return App.open(file) }
-  fitted = view.extent_to_fit(terminal_size)
+  fitted = extent_to_fit(terminal_size)
   extent = Extent {
     width: options.width else fitted.width,
     height: options.height else fitted.height,

@@ -3,7 +3,7 @@ import codec
 import sha256
 import system { FakeDisk }
 import ../app { App }
-import ../view
+import ../screen
 import ./game { Game, saved_picture, saved_slab }
 
 with Fs, Disk = FakeDisk.new()
@@ -79,7 +79,7 @@ test "a Ctrl-C that can't save leaves a split slab split, on the same face" {
 
 test "on a narrow screen, the reason that Ctrl-C couldn't save has the last line to itself" {
   Fs.files["slabs"] = copy "mine".bytes
-  var game = Game.of(App.new(:blank, view.extent_to_fit((50, 24)), 1), (50, 24))
+  var game = Game.of(App.new(:blank, screen.extent_to_fit((50, 24)), 1), (50, 24))
   game.press("p\x03")
   expect game.screen.lines()[22..]
     == ["Press q to quit anyway.", `Not saved: "slabs": it isn't a folder`]
