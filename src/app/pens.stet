@@ -135,11 +135,12 @@ spec fn stays_on_path(before: Slab, after: Slab, from: Block, to: Block) -> Bool
   }
 }
 
-// Part of a stroke has been drawn. It changes cells only to `ink`, so it can't undo its own work,
-// and only its first change keeps a moment.
+// Part of a stroke has been drawn, and its pen is still down. It changes cells only to `ink`, so it
+// can't undo its own work, and only its first change keeps a moment.
 spec fn is_stroke(before: App, after: App, ink: Ground) -> Bool {
   (was, now) = (before.slab.cells, after.slab.cells)
-  (every at: Spot { now.get(at) == was.get(at) or now.get(at) == :bare(ink) })
+  after.pen() == before.pen()
+    and (every at: Spot { now.get(at) == was.get(at) or now.get(at) == :bare(ink) })
     and if after.slab == before.slab {
       after.history == before.history
         and identical(after.rng, before.rng)
