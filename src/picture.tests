@@ -139,6 +139,17 @@ fn crowded(size: Extent) -> Slab {
   slab
 }
 
+// Otherwise a band could leave out a line that shows on it.
+test "no line reaches farther than the halo, even a branch that carries a whole slab" {
+  slab = crowded(Extent { width: 16, height: 16 })
+  count = slab.growth.grains.size
+  heaviest = grid.layer_count * grid.max_side * grid.max_side
+  painter = Painter { ..Painter(slab), weights: List.filled(count, heaviest) }
+  lines = painter.branch_lines(List.filled_by(count, id => id), 1, each(Showing.all))
+    + painter.ground_lines(0, 15, 1)
+  expect lines.all(line => reach(line.radius, line.softness) <= halo_reach)
+}
+
 // These checksums are from a painter that held the whole picture at once.
 test "a picture's bytes never change" {
   (size, checksums) = each(
