@@ -1,41 +1,16 @@
 #!/usr/bin/env python3
 """Grows the largest slab in $PROGRAM with the dials at their highest, saves a picture of it, and
 decodes that with Python's zlib."""
-import fcntl
 import os
-import pty
-import select
 import struct
-import subprocess
-import termios
 import time
 import zlib
+
+from terminal import Game
 
 SIDE = 1024
 PIXELS = 3 * SIDE
 PICTURE = "pictures/fern-001.png"
-
-keyboard, terminal = pty.openpty()
-fcntl.ioctl(terminal, termios.TIOCSWINSZ, struct.pack("4H", 60, 200, 0, 0))
-program = subprocess.Popen(
-    [os.environ["PROGRAM"], "--width", str(SIDE), "--height", str(SIDE), "--seed", "1"],
-    stdin=terminal,
-    stdout=terminal,
-)
-os.close(terminal)
-screen = b""
-
-
-def watch_until(is_done):
-    global screen
-    deadline = time.monotonic() + 60
-    while not is_done():
-        assert time.monotonic() < deadline, "the program didn't get there in time"
-        if select.select([keyboard], [], [], 0.1)[0]:
-            try:
-                screen += os.read(keyboard, 1 << 16)
-            except OSError:
-                program.wait()  # On Linux, this is how a read says that the terminal was closed.
 
 
 def chunks_of(file):
@@ -49,20 +24,16 @@ def chunks_of(file):
         at += 12 + size
 
 
-try:
-    watch_until(lambda: b"Released" in screen)
-
+command = [os.environ["PROGRAM"], "--width", str(SIDE), "--height", str(SIDE), "--seed", "1"]
+with Game(command, size=(200, 60)) as game:
     # Turn up the current, the flow and the speed, and plant a speck.
-    os.write(keyboard, b"\t++++\t\t+++++++\t\t++++++p")
+    game.type(b"\t++++\t\t+++++++\t\t++++++p")
     end = time.monotonic() + 3
-    watch_until(lambda: time.monotonic() > end)
-    os.write(keyboard, b"\rs")
-    watch_until(lambda: os.path.exists(PICTURE))
-    os.write(keyboard, b"qy")
-    watch_until(lambda: program.poll() is not None)
-    assert program.returncode == 0
-finally:
-    program.kill()
+    game.wait_until(lambda: time.monotonic() > end)
+    game.type(b"\rs")
+    game.wait_until(lambda: os.path.exists(PICTURE))
+    game.type(b"qy")
+    assert game.wait_for_exit() == 0
 
 with open(PICTURE, "rb") as file:
     chunks = dict(chunks_of(file.read()))

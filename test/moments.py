@@ -3,15 +3,11 @@
 one again and dyes it. What each key did is read from the files that it saves.
 
 The gate's build isn't optimized, so it plants few specks. slow/moments.sh asks for over 200."""
-import fcntl
 import os
-import pty
-import select
-import struct
 import subprocess
 import sys
-import termios
-import time
+
+from terminal import Game
 
 PROGRAM = os.environ["PROGRAM"]
 SPECKS = int(sys.argv[1]) if sys.argv[1:] else 3
@@ -19,27 +15,9 @@ SPECKS = int(sys.argv[1]) if sys.argv[1:] else 3
 
 def play(arguments, keys):
     """Types the keys, which have to end the program, and returns its status and its output."""
-    keyboard, terminal = pty.openpty()
-    fcntl.ioctl(terminal, termios.TIOCSWINSZ, struct.pack("4H", 24, 80, 0, 0))
-    program = subprocess.Popen([PROGRAM, *arguments], stdin=terminal, stdout=terminal)
-    os.close(terminal)
-    output, deadline = b"", time.monotonic() + 120
-    try:
-        while program.poll() is None or select.select([keyboard], [], [], 0)[0]:
-            assert time.monotonic() < deadline, "the program didn't end in time"
-            if keys and b"Released" in output:
-                keys = keys[os.write(keyboard, keys) :]
-            if select.select([keyboard], [], [], 0.1)[0]:
-                try:
-                    piece = os.read(keyboard, 1 << 16)
-                except OSError:  # On Linux, this is how a read says that the terminal was closed.
-                    piece = b""
-                if not piece:
-                    break
-                output += piece
-        return program.wait(), output
-    finally:
-        program.kill()
+    with Game([PROGRAM, *arguments]) as game:
+        game.type(keys)
+        return game.wait_for_exit(), game.output
 
 
 def saved(number):
