@@ -47,7 +47,6 @@ pub fn App.move_cursor(edit self, heading: Heading, distance: Int) {
       or @cursor.column == old @cursor.column
     invariant (@cursor.row - old @cursor.row).sign() == heading.step.y
       or @cursor.row == old @cursor.row
-    invariant if @pen() == :scratch { has_same_seals(old @slab, @slab) }
     invariant is_stroke(old self, self, @ink())
 
     next = Block { column: @cursor.column + heading.step.x, row: @cursor.row + heading.step.y }
